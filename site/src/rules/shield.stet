@@ -1,0 +1,53 @@
+// The whole disk of tiles, and how the fire heats it.
+import ./honeycomb { Bay, TileId, centers, neighbors, tile_count }
+import ./point { Point }
+import ./tile { Tile }
+import ./units { Temperature }
+
+pub const hot_spot_radius = 2300
+
+// A tile closes one part in this many of the gap to each of its neighbors, every tick.
+const spreading_lag = 400
+
+pub type Shield { pub readonly tiles: List<Tile> } where tiles.size == tile_count
+
+pub fn Shield.new() -> Shield { Shield { tiles: List.filled(tile_count, Tile()) } }
+
+pub spec fn is_no_thicker(now: Shield, earlier: Shield) -> Bool {
+  every id in 0..tile_count { now.tiles[id].thickness <= earlier.tiles[id].thickness }
+}
+
+// One tick of fire, which gives `heat` to a tile at the very middle of the hot spot.
+pub fn Shield.burn(edit self, hot_spot: Point, heat: Temperature) {
+  claim is_no_thicker(self, old self)
+
+  // What spreads is worked out first, so that the order of the tiles makes no difference.
+  spread = List.filled_by(tile_count, id => @heat_from_neighbors(id))
+  for id in 0..tile_count {
+    @tiles[id].burn(spread[id] + heat * exposure(centers[id], hot_spot) / 100)
+  }
+}
+
+fn Shield.heat_from_neighbors(self, id: TileId) -> Temperature {
+  neighbors[id].sum(other => (@tiles[other].temperature - @tiles[id].temperature) / spreading_lag)
+}
+
+// The percentage of the fire that a place gets. Outside the hot spot it's an even 16.
+fn exposure(place: Point, hot_spot: Point) -> Int {
+  nearness = max(100 - 100 * place.squared_distance(hot_spot) / hot_spot_radius.pow(2), 0)
+  16 + 84 * nearness * nearness / 10_000
+}
+
+pub fn Shield.crack(edit self, id: TileId) {
+  claim is_no_thicker(self, old self)
+
+  @tiles[id].crack()
+}
+
+pub fn Shield.leak_into(self, bay: Bay) -> Temperature {
+  bay.tiles.sum(id => @tiles[id].leak()) / bay.tiles.size
+}
+
+pub fn Shield.average_leak(self) -> Temperature { @tiles.sum(tile => tile.leak()) / tile_count }
+
+pub fn Shield.hole_count(self) -> Int { @tiles.count(tile => tile.is_burned_through()) }
