@@ -1,10 +1,12 @@
-// The whole disk of tiles, and how the fire heats it.
+// The whole disk of tiles, and how the fire heats it and the coolant cools it.
 import ./honeycomb { Bay, TileId, centers, neighbors, tile_count }
+import ./pipes { Pipe, feeder }
 import ./point { Point }
 import ./tile { Tile }
-import ./units { Temperature }
+import ./units { Temperature, degree }
 
 pub const hot_spot_radius = 2300
+pub const tank_temperature = 5 * degree
 
 // A tile closes one part in this many of the gap to each of its neighbors, every tick.
 const spreading_lag = 400
@@ -36,6 +38,31 @@ fn Shield.heat_from_neighbors(self, id: TileId) -> Temperature {
 fn exposure(place: Point, hot_spot: Point) -> Int {
   nearness = max(100 - 100 * place.squared_distance(hot_spot) / hot_spot_radius.pow(2), 0)
   16 + 84 * nearness * nearness / 10_000
+}
+
+// Runs coolant through these pipes for a tick, where a main has to be listed before its branches.
+// For each tile, it returns how warm the coolant was when it got there, if any did.
+pub fn Shield.cool(edit self, running: [Pipe]) -> List<Temperature?> {
+  claim is_no_thicker(self, old self)
+  claim result.size == tile_count
+  claim every id in 0..tile_count {
+    (any pipe in running { pipe.first <= id < pipe.end })
+      or (@tiles[id] == old @tiles[id] and result[id] is none)
+  }
+
+  var arrivals = List<Temperature?>.filled(tile_count, none)
+  var outlets = List.filled(Pipe.all.size, tank_temperature)
+  for pipe in running {
+    var coolant = if feeder(pipe) is some(main) { outlets[Int(main)] } else { tank_temperature }
+    for id in pipe.first..pipe.end {
+      arrivals[id] = coolant
+      coolant = @tiles[id].cool(coolant)
+    }
+
+    outlets[Int(pipe)] = coolant
+  }
+
+  arrivals
 }
 
 pub fn Shield.crack(edit self, id: TileId) {

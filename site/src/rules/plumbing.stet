@@ -1,0 +1,67 @@
+// The valves, and which pipes get coolant from the tank.
+import ./pipes { Pipe, feeder }
+import ./tank { Tank }
+import ./units { ticks_per_second }
+
+const ticks_stuck = 40 * ticks_per_second
+const ticks_per_knock = 5 * ticks_per_second
+
+pub data Valve { is_open: Bool = false, stuck_for: Size = 0 }
+
+pub fn Valve.is_stuck(self) -> Bool { @stuck_for > 0 }
+
+pub type Plumbing { pub readonly tank: Tank, valves: List<Valve> }
+  where valves.size == Pipe.all.size
+
+pub fn Plumbing.new(coolant: Size) -> Plumbing {
+  Plumbing { tank: Tank(coolant), valves: List.filled(Pipe.all.size, Valve {}) }
+}
+
+pub fn Plumbing.valve(self, pipe: Pipe) -> Valve { @valves[Int(pipe)] }
+
+// Turns a valve. If it's stuck, this is a knock, which frees it sooner.
+pub fn Plumbing.press(edit self, pipe: Pipe) {
+  claim @tank == old @tank
+  claim (@valve(pipe).is_open == old @valve(pipe).is_open) == old @valve(pipe).is_stuck()
+
+  edit valve = @valves[Int(pipe)]
+  if valve.is_stuck() {
+    valve.stuck_for = max(valve.stuck_for - ticks_per_knock, 0)
+  } else {
+    valve.is_open = not valve.is_open
+  }
+}
+
+// Sticks a valve as it stands, whether that's open or shut.
+pub fn Plumbing.jam(edit self, pipe: Pipe) { @valves[Int(pipe)].stuck_for = ticks_stuck }
+
+// The shaking of the capsule works stuck valves loose, a tick at a time.
+pub fn Plumbing.shake(edit self) {
+  for edit valve in @valves { valve.stuck_for = max(valve.stuck_for - 1, 0) }
+}
+
+// Whether there's a closed valve anywhere between the tank and this pipe's tiles.
+pub spec fn is_cut_off(plumbing: Plumbing, pipe: Pipe) -> Bool {
+  not plumbing.valve(pipe).is_open
+    or (feeder(pipe) is some(main) and not plumbing.valve(main).is_open)
+}
+
+// Spends one unit on each pipe that coolant can reach, and returns those pipes. If the tank runs
+// dry partway, a main is served before its branches.
+pub fn Plumbing.pump(edit self) -> List<Pipe> {
+  claim every pipe in result { not is_cut_off(old self, pipe) }
+  claim if @tank.left > 0 {
+    every pipe: Pipe { result.has(pipe) or is_cut_off(old self, pipe) }
+  }
+
+  claim @tank.spent == old @tank.spent + result.size
+  claim @tank.capacity == old @tank.capacity and @valves == old @valves
+
+  var running = List<Pipe>()
+  for pipe in Pipe.all {
+    is_fed = if feeder(pipe) is some(main) { running.has(main) } else { true }
+    if is_fed and @valve(pipe).is_open and @tank.draw() { running.push(pipe) }
+  }
+
+  running
+}
