@@ -1,0 +1,47 @@
+// The cabin behind the shield, whose air warms all the crates at once.
+import ./crate { Crate, is_fairly_judged, room_temperature }
+import ./shield { Shield, tank_temperature }
+import ./units { Temperature, degree, ticks_per_second, whole_degrees }
+
+pub const alarm_degrees = 35
+const ticks_of_short_circuit = 25 * ticks_per_second
+const short_circuit_heat = degree / 3
+
+// Each of these divides a difference in temperature, to give the change in one tick.
+const air_lag = 400
+const chiller_lag = 70
+
+// One part in this many of what leaks through the tiles also gets through the hull.
+const hull_insulation = 3
+
+pub type Cabin {
+  pub readonly crates: List<Crate>,
+  pub readonly air: Temperature = room_temperature,
+  pub readonly shorted_for: Size = 0,
+}
+
+pub fn Cabin.new(take crates: List<Crate>) -> Cabin { Cabin { crates } }
+
+pub fn Cabin.is_too_hot(self) -> Bool { whole_degrees(@air) > alarm_degrees }
+
+pub fn Cabin.saved_count(self) -> Int { @crates.count(crate => not crate.is_lost) }
+
+pub fn Cabin.short_circuit(edit self) { @shorted_for = ticks_of_short_circuit }
+
+pub fn Cabin.chill(edit self) { @air -= (@air - tank_temperature) / chiller_lag }
+
+// One tick of warming. `spill` is the heat from flames that have come around the shield's edge.
+pub fn Cabin.warm(edit self, shield: Shield, spill: Temperature) {
+  claim @crates.size == old @crates.size
+  claim every i, crate in @crates { is_fairly_judged(crate, old @crates[i]) }
+
+  @air += spill + (room_temperature + shield.average_leak() / hull_insulation - @air) / air_lag
+  if @shorted_for > 0 {
+    @air += short_circuit_heat
+    @shorted_for -= 1
+  }
+
+  for edit crate in @crates {
+    crate.soak(@air + shield.leak_into(crate.bay) / hull_insulation)
+  }
+}

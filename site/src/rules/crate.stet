@@ -1,0 +1,58 @@
+// One crate of cargo, and when it's lost.
+import ./honeycomb { Bay }
+import ./units { Temperature, degree, whole_degrees }
+
+pub const room_temperature = 18 * degree
+
+// A crate closes one part in this many of the gap to its surroundings, every tick.
+const insulation_lag = 150
+
+// How near its limit a crate has to be, in degrees, for the player to be warned.
+const warning_margin = 10
+
+// The label on a crate, with the most degrees that its contents can stand.
+pub table Kind | label: Str | limit: Int {
+  living       | "Living"   | 45
+  food         | "Food"     | 55
+  medical      | "Medical"  | 65
+  personal     | "Personal" | 80
+  science      | "Science"  | 100
+  hardware     | "Hardware" | 125
+}
+
+pub type Crate {
+  pub readonly kind: Kind,
+  pub readonly bay: Bay,
+  pub readonly temperature: Temperature = room_temperature,
+  pub readonly peak: Temperature = room_temperature,
+  pub readonly is_lost: Bool = false,
+}
+  // The two figures that the player is shown always explain the crate's fate.
+  claim @is_lost == (whole_degrees(@peak) > @kind.limit)
+  claim @temperature <= @peak
+
+pub fn Crate.new(kind: Kind, bay: Bay) -> Crate {
+  claim not result.is_lost
+
+  Crate { kind, bay }
+}
+
+// A crate is lost if it already was, or if its own gauge now reads more than its limit, and for no
+// other reason.
+pub spec fn is_fairly_judged(now: Crate, earlier: Crate) -> Bool {
+  now.kind == earlier.kind
+    and now.is_lost == (earlier.is_lost or whole_degrees(now.temperature) > now.kind.limit)
+}
+
+pub fn Crate.soak(edit self, surroundings: Temperature) {
+  claim is_fairly_judged(self, old self)
+  claim @peak == max(old @peak, @temperature)
+
+  @temperature += (surroundings - @temperature) / insulation_lag
+  @peak = max(@peak, @temperature)
+  if @temperature > @kind.limit * degree { @is_lost = true }
+}
+
+pub fn Crate.is_in_danger(self) -> Bool {
+  not @is_lost and whole_degrees(@temperature) >= @kind.limit - warning_margin
+}
