@@ -1,0 +1,128 @@
+// A whole reentry. A page can change one only by `steer`, `press` and `advance`.
+import random
+import ./cabin { Cabin }
+import ./crate { is_fairly_judged }
+import ./honeycomb { tile_count }
+import ./mission { Mission }
+import ./pipes { Pipe }
+import ./plan { Incident, Trouble, schedule_incidents, stow_crates }
+import ./plumbing { Plumbing, is_cut_off }
+import ./point { Point }
+import ./shield { Shield, is_no_thicker }
+import ./units { Temperature, flight_ticks }
+
+// The hot spot can go as far as `farthest_roll`, but past `safe_roll` its flames reach the cabin.
+pub const farthest_roll = 4800
+pub const safe_roll = 3800
+const roll_per_tick = 190
+
+// What each percent of the fire gives to the hottest tile, every tick.
+const heat_per_percent = 560
+
+pub type Flight {
+  pub readonly mission: Mission,
+  pub readonly tick: Size = 0,
+  pub readonly shield: Shield = Shield(),
+  pub readonly plumbing: Plumbing,
+  pub readonly cabin: Cabin,
+  pub readonly hot_spot: Point = Point {},
+
+  // Where the thrusters are taking the hot spot.
+  pub readonly aim: Point = Point {},
+
+  // The pipes that ran in the latest tick, and how warm their coolant was as it reached each tile.
+  pub readonly running: List<Pipe> = [],
+  pub readonly coolant_at: List<Temperature?> = List.filled(tile_count, none),
+  incidents: List<Incident>,
+}
+
+pub fn Flight.new(mission: Mission, seed: Int) -> Flight {
+  claim result.plumbing.tank.left == result.plumbing.tank.capacity == mission.coolant
+  claim every crate in result.cabin.crates { not crate.is_lost }
+
+  var rng = random.new(seed)
+  crates = stow_crates(edit rng)
+  incidents = schedule_incidents(edit rng, mission, crates)
+  Flight { mission, plumbing: Plumbing(mission.coolant), cabin: Cabin(crates), incidents }
+}
+
+pub fn Flight.has_landed(self) -> Bool { @tick >= flight_ticks }
+
+pub fn Flight.fire(self) -> Int { @mission.fire_at(@tick) }
+
+// The heat that comes around the shield's edge in a tick.
+pub fn Flight.spill(self) -> Temperature {
+  max(@hot_spot.distance_from_center() - safe_roll, 0) * @fire() / 200
+}
+
+pub fn Flight.steer(edit self, aim: Point) {
+  claim identical(self, Flight { ..old self, aim: @aim })
+
+  @aim = Point {}.toward(aim, farthest_roll)
+}
+
+pub fn Flight.press(edit self, pipe: Pipe) {
+  claim identical(self, Flight { ..old self, plumbing: @plumbing })
+  claim @plumbing.tank == old @plumbing.tank
+
+  @plumbing.press(pipe)
+}
+
+// Flies for one tick.
+pub fn Flight.advance(edit self) {
+  // A tile never regains thickness.
+  claim is_no_thicker(@shield, old @shield)
+
+  // Coolant spent plus coolant left equals what there was at the start, and none comes back.
+  claim @plumbing.tank.spent + @plumbing.tank.left == old @plumbing.tank.capacity
+  claim @plumbing.tank.left <= old @plumbing.tank.left
+
+  // Cargo is lost only when its own temperature passes its shown limit.
+  claim @cabin.crates.size == old @cabin.crates.size
+  claim every i, crate in @cabin.crates { is_fairly_judged(crate, old @cabin.crates[i]) }
+
+  // A closed pipe cools nothing beyond it: those tiles end up just as the fire alone leaves them.
+  claim old @has_landed() or every pipe: Pipe {
+    if is_cut_off(old @plumbing, pipe) {
+      every id in pipe.first..pipe.end {
+        @shield.tiles[id].temperature == (old self).scorched_shield().tiles[id].temperature
+      }
+    }
+  }
+
+  if @has_landed() { return }
+  @shield = @scorched_shield()
+  @circulate_coolant()
+  @cabin.warm(@shield, @spill())
+  @hot_spot = @hot_spot.toward(@aim, roll_per_tick)
+  @plumbing.shake()
+  @tick += 1
+  if @trouble_due() is some(trouble) { @suffer(trouble) }
+}
+
+// The shield after one more tick of fire, with no coolant.
+fn Flight.scorched_shield(self) -> Shield {
+  var shield = @shield
+  shield.burn(@hot_spot, @fire() * heat_per_percent)
+  shield
+}
+
+fn Flight.circulate_coolant(edit self) {
+  claim if is_cut_off(old @plumbing, :cabin) { identical(@cabin, old @cabin) }
+
+  @running = @plumbing.pump()
+  @coolant_at = @shield.cool(@running)
+  if @running.has(:cabin) { @cabin.chill() }
+}
+
+fn Flight.trouble_due(self) -> Trouble? {
+  @incidents.first_where(incident => incident.tick == @tick)?.trouble
+}
+
+fn Flight.suffer(edit self, trouble: Trouble) {
+  match trouble {
+    :crack(id) => @shield.crack(id)
+    :jam(pipe) => @plumbing.jam(pipe)
+    :short_circuit => @cabin.short_circuit()
+  }
+}
