@@ -11,8 +11,10 @@ const short_circuit_heat = degree / 3
 const air_lag = 400
 const chiller_lag = 70
 
-// One part in this many of what leaks through the tiles also gets through the hull.
-const hull_insulation = 3
+// One part in this many of what leaks through the tiles reaches the air, and the crates behind
+// them.
+const air_insulation = 12
+const bay_insulation = 4
 
 pub type Cabin {
   pub readonly crates: List<Crate>,
@@ -30,18 +32,18 @@ pub fn Cabin.short_circuit(edit self) { @shorted_for = ticks_of_short_circuit }
 
 pub fn Cabin.chill(edit self) { @air -= (@air - tank_temperature) / chiller_lag }
 
-// One tick of warming. `spill` is the heat from flames that have come around the shield's edge.
+// One tick of warming. `spill` is the heat from flames that have got past the shield.
 pub fn Cabin.warm(edit self, shield: Shield, spill: Temperature) {
   claim @crates.size == old @crates.size
   claim every i, crate in @crates { is_fairly_judged(crate, old @crates[i]) }
 
-  @air += spill + (room_temperature + shield.average_leak() / hull_insulation - @air) / air_lag
+  @air += spill + (room_temperature + shield.average_leak() / air_insulation - @air) / air_lag
   if @shorted_for > 0 {
     @air += short_circuit_heat
     @shorted_for -= 1
   }
 
   for edit crate in @crates {
-    crate.soak(@air + shield.leak_into(crate.bay) / hull_insulation)
+    crate.soak(@air + shield.leak_into(crate.bay) / bay_insulation)
   }
 }

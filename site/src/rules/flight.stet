@@ -16,6 +16,9 @@ pub const farthest_roll = 4800
 pub const safe_roll = 3800
 const roll_per_tick = 190
 
+// A hole lets in as much flame as rolling this far past `safe_roll`.
+const spill_per_hole = 200
+
 // What each percent of the fire gives to the hottest tile, every tick.
 const heat_per_percent = 560
 
@@ -50,9 +53,12 @@ pub fn Flight.has_landed(self) -> Bool { @tick >= flight_ticks }
 
 pub fn Flight.fire(self) -> Int { @mission.fire_at(@tick) }
 
-// The heat that comes around the shield's edge in a tick.
+// How far the hot spot is past `safe_roll`.
+pub fn Flight.overhang(self) -> Int { max(@hot_spot.distance_from_center() - safe_roll, 0) }
+
+// The heat that reaches the cabin in a tick, around the shield's edge and through its holes.
 pub fn Flight.spill(self) -> Temperature {
-  max(@hot_spot.distance_from_center() - safe_roll, 0) * @fire() / 200
+  (@overhang() + @shield.hole_count() * spill_per_hole) * @fire() / 300
 }
 
 pub fn Flight.steer(edit self, aim: Point) {

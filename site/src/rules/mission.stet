@@ -2,16 +2,16 @@
 import ./units { flight_ticks }
 
 pub table Mission | title: Str     | coolant: Size | trouble_count: Size {
-  orbit           | "Milk Run"     | 4000          | 5
-  moon            | "Lunar Skip"   | 4200          | 9
-  mars            | "Mars Express" | 4400          | 13
+  orbit           | "Milk Run"     | 3600          | 5
+  moon            | "Lunar Skip"   | 3200          | 9
+  mars            | "Mars Express" | 3000          | 13
 }
 
 // The fire's strength in percent, at the start and then every 45 seconds.
 table fire_marks(mission: Mission) -> [Int; 13] {
-  :orbit => [12, 34, 48, 60, 68, 72, 72, 68, 60, 50, 38, 22, 0]
-  :moon  => [14, 48, 80, 90, 70, 34, 26, 58, 86, 84, 60, 28, 0]
-  :mars  => [18, 52, 72, 84, 94, 100, 96, 86, 78, 72, 56, 30, 0]
+  :orbit => [20, 40, 54, 66, 76, 82, 82, 78, 70, 60, 48, 30, 0]
+  :moon  => [22, 54, 84, 94, 74, 34, 28, 64, 92, 90, 70, 38, 0]
+  :mars  => [26, 48, 58, 62, 64, 68, 76, 90, 100, 92, 68, 36, 0]
 }
 
 const ticks_per_mark = flight_ticks / 12
@@ -23,4 +23,4 @@ pub fn Mission.fire_at(self, tick: Size) -> Int {
   from + (to - from) * (tick % ticks_per_mark) / ticks_per_mark
 }
 
-expect [0, 45, 225, 2699, 2700].map(tick => Mission.orbit.fire_at(tick)) == [12, 16, 34, 1, 0]
+expect [0, 45, 225, 2699, 2700].map(tick => Mission.orbit.fire_at(tick)) == [20, 24, 40, 1, 0]

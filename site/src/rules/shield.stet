@@ -5,7 +5,7 @@ import ./point { Point }
 import ./tile { Tile }
 import ./units { Temperature, degree }
 
-pub const hot_spot_radius = 2300
+pub const hot_spot_radius = 2600
 pub const tank_temperature = 5 * degree
 
 // A tile closes one part in this many of the gap to each of its neighbors, every tick.
@@ -34,10 +34,10 @@ fn Shield.heat_from_neighbors(self, id: TileId) -> Temperature {
   neighbors[id].sum(other => (@tiles[other].temperature - @tiles[id].temperature) / spreading_lag)
 }
 
-// The percentage of the fire that a place gets. Outside the hot spot it's an even 16.
+// The percentage of the fire that a place gets. Outside the hot spot it's an even 20.
 fn exposure(place: Point, hot_spot: Point) -> Int {
   nearness = max(100 - 100 * place.squared_distance(hot_spot) / hot_spot_radius.pow(2), 0)
-  16 + 84 * nearness * nearness / 10_000
+  20 + 80 * nearness * nearness / 10_000
 }
 
 // Runs coolant through these pipes for a tick, where a main has to be listed before its branches.

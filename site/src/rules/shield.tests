@@ -23,7 +23,7 @@ test "heat spreads sideways, evenly, and only to tiles that touch" {
 test "a hot spot that never moves burns a hole" {
   var shield = Shield()
   for _ in 0..500 { shield.burn(Point {}, 50 * degree) }
-  expect shield.tiles[0].is_burned_through() and shield.hole_count() == 7
+  expect shield.tiles[0].is_burned_through() and shield.hole_count() == 13
 }
 
 test "coolant that one tile has warmed reaches the next already hot" {

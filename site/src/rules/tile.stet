@@ -13,7 +13,7 @@ const cooling_lag = 25
 const coolant_lag = 8
 
 // How far a tile has to be above the charring point to lose a nanometer in a tick.
-const heat_per_nanometer = 6
+const heat_per_nanometer = 4
 
 pub type Condition = sound | cracked(ticks_left: Int) | sealed
 

@@ -5,14 +5,14 @@ test "a tile chars only above the charring point" {
 
   var hotter = Tile()
   hotter.burn(1485 * degree)
-  expect hotter.thickness == 39_900_000 and hotter.peak == 1490 * degree
+  expect hotter.thickness == 39_850_000 and hotter.peak == 1490 * degree
 }
 
 test "a cracked tile wears three times as fast" {
   var tile = Tile()
   tile.crack()
   tile.burn(1485 * degree)
-  expect tile.thickness == 39_700_000
+  expect tile.thickness == 39_550_000
 }
 
 test "a tile that's left in the fire burns through, and stays gone when it cools" {
