@@ -1,0 +1,43 @@
+// The colors that stand for temperatures.
+import ../rules/units { Temperature, degree }
+
+pub data Color { red: F64, green: F64, blue: F64 }
+pub Color is vector
+
+pub fn Color.new(hex: Int) -> Color {
+  Color { red: F64(hex >> 16), green: F64((hex >> 8) & 0xff), blue: F64(hex & 0xff) }
+}
+
+pub fn Color.mix(self, other: Color, share: F64) -> Color {
+  self + (other - self) * share.clamp(0.0, 1.0)
+}
+
+pub fn Color.css(self, opacity: F64 = 1.0) -> Text {
+  percent = (opacity * 100.0).to_int_clamped(0, 100)
+  "rgb({channel(@red)} {channel(@green)} {channel(@blue)} / {percent}%)"
+}
+
+fn channel(level: F64) -> Int { level.to_int_clamped(0, 255) }
+
+// Each step is a temperature in degrees and its color.
+type Ramp = List<(Int, Int)>
+
+const tile_ramp: Ramp = [
+  (0, 0x56647e), (250, 0x4b4562), (450, 0x6d2b3e), (650, 0xa12a25),
+  (900, 0xe04a17), (1200, 0xff9422), (1550, 0xffd766), (1950, 0xfffbe8),
+]
+
+const coolant_ramp: Ramp = [(0, 0x19c8ff), (250, 0x8fe9ff), (450, 0xffffff), (750, 0xff8fd0)]
+
+pub fn glow_color(temperature: Temperature) -> Color { along(tile_ramp, temperature) }
+pub fn coolant_color(temperature: Temperature) -> Color { along(coolant_ramp, temperature) }
+
+fn along(ramp: Ramp, temperature: Temperature) -> Color {
+  degrees = temperature / degree
+  next = ramp.partition_point(step => step.0 <= degrees).clamp(1, ramp.size - 1)
+  ((low, from), (high, to)) = (ramp[next - 1], ramp[next])
+  Color(from).mix(Color(to), F64(degrees - low) / F64(high - low))
+}
+
+expect glow_color(-5 * degree) == Color(0x56647e) and glow_color(9000 * degree) == Color(0xfffbe8)
+expect coolant_color(600 * degree).css(0.5) == "rgb(255 199 231 / 50%)"

@@ -1,0 +1,24 @@
+// The state of the game, and the clock that drives it.
+import ./rules/flight { Flight }
+import ./rules/units { ticks_per_second }
+
+// A longer gap between frames is a stall, which shouldn't cost the player any shield.
+const longest_frame_ms = 250.0
+
+pub var flight = Flight(:orbit, Random.below(1_000_000))
+
+// How many seconds of the flight pass in each real one.
+pub var pace = 3
+
+task fly {
+  var last_frame = await Window.next_frame(), ticks_owed = 0.0
+  while not @flight.has_landed() {
+    now = await Window.next_frame()
+    ticks_owed += min(now - last_frame, longest_frame_ms) / 1000.0 * F64(@pace * ticks_per_second)
+    last_frame = now
+    while ticks_owed >= 1.0 {
+      @flight.advance()
+      ticks_owed -= 1.0
+    }
+  }
+}
