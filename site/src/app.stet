@@ -1,9 +1,11 @@
 // Nine Minutes of Fire: a game about bringing a cargo capsule through reentry.
+import ./steering
 import ./views/backdrop { Backdrop }
+import ./views/cockpit { Cockpit }
 
 view Page() {
-  <main class="dark">
+  <main class="dark" on.keydown={steering.hold_key(event)} on.keyup={steering.release_key(event)}>
     <Backdrop/>
-    <div class="screen"><div id="stage"></div></div>
+    <Cockpit/>
   </main>
 }

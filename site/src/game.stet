@@ -1,5 +1,7 @@
 // The state of the game, and the clock that drives it.
+import ./draw/vector { Vector }
 import ./rules/flight { Flight }
+import ./rules/point { Point }
 import ./rules/units { ticks_per_second }
 
 // A longer gap between frames is a stall, which shouldn't cost the player any shield.
@@ -10,15 +12,23 @@ pub var flight = Flight(:orbit, Random.below(1_000_000))
 // How many seconds of the flight pass in each real one.
 pub var pace = 3
 
+// The part of a tick that has passed since the last whole one.
+var ticks_owed = 0.0
+
+// The rules move the hot spot once a tick. This is where it is in between, so that it glides.
+pub live hot_spot = Vector.at(@flight.hot_spot).mix(Vector.at(@flight.next_hot_spot()), @ticks_owed)
+
 task fly {
-  var last_frame = await Window.next_frame(), ticks_owed = 0.0
+  var last_frame = await Window.next_frame()
   while not @flight.has_landed() {
     now = await Window.next_frame()
-    ticks_owed += min(now - last_frame, longest_frame_ms) / 1000.0 * F64(@pace * ticks_per_second)
+    @ticks_owed += min(now - last_frame, longest_frame_ms) / 1000.0 * F64(@pace * ticks_per_second)
     last_frame = now
-    while ticks_owed >= 1.0 {
+    while @ticks_owed >= 1.0 {
       @flight.advance()
-      ticks_owed -= 1.0
+      @ticks_owed -= 1.0
     }
   }
 }
+
+pub fn steer(aim: Point) { @flight.steer(aim) }

@@ -1,10 +1,22 @@
-import test_tabs { BrowserTab, TestColor, css }
+import test_tabs { BrowserTab, TestColor, css, open_tab }
 import ./rules/point { Point }
+
+// Frames are few, so that a long wait is quick.
+pub fn start_flight() -> BrowserTab {
+  tab = open_tab("/")
+  tab.set_frame_rate(5)
+  tab
+}
 
 // Where a place on the shield is, in pixels from the stage's corner.
 fn on_stage(tab: BrowserTab, place: Point) -> (F64, F64) {
   width = tab.bounding_box(css("#stage")).width
   (width * (0.5 + F64(place.x) / 11_400.0), width * (0.5 + F64(place.y) / 11_400.0))
+}
+
+pub fn point_at(tab: BrowserTab, place: Point) {
+  (x, y) = on_stage(tab, place)
+  tab.point_at(css("#stage"), x, y)
 }
 
 pub fn color_at(tab: BrowserTab, place: Point) -> TestColor {
@@ -17,4 +29,9 @@ pub fn color_at(tab: BrowserTab, place: Point) -> TestColor {
 pub fn is_blazing(tab: BrowserTab, tile: Point) -> Bool {
   color = color_at(tab, Point { x: tile.x, y: tile.y - 220 })
   color.r > 230 and color.g > 120
+}
+
+// The aim is drawn as a white dot.
+pub fn is_aimed_at(tab: BrowserTab, place: Point) -> Bool {
+  color_at(tab, place) == TestColor { r: 255, g: 255, b: 255, a: 255 }
 }

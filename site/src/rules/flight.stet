@@ -53,6 +53,8 @@ pub fn Flight.has_landed(self) -> Bool { @tick >= flight_ticks }
 
 pub fn Flight.fire(self) -> Int { @mission.fire_at(@tick) }
 
+pub fn Flight.next_hot_spot(self) -> Point { @hot_spot.toward(@aim, roll_per_tick) }
+
 // How far the hot spot is past `safe_roll`.
 pub fn Flight.overhang(self) -> Int { max(@hot_spot.distance_from_center() - safe_roll, 0) }
 
@@ -100,7 +102,7 @@ pub fn Flight.advance(edit self) {
   @shield = @scorched_shield()
   @circulate_coolant()
   @cabin.warm(@shield, @spill())
-  @hot_spot = @hot_spot.toward(@aim, roll_per_tick)
+  @hot_spot = @next_hot_spot()
   @plumbing.shake()
   @tick += 1
   if @trouble_due() is some(trouble) { @suffer(trouble) }

@@ -23,7 +23,7 @@ fn animate(canvas: HTMLCanvasElement) {
   loop {
     now = await Window.next_frame()
     frame = fit_to_stage(pen, now / 1000.0) else continue
-    scene.draw_reentry(pen, frame, game.flight)
+    scene.draw_reentry(pen, frame, game.flight, game.hot_spot)
   }
 }
 

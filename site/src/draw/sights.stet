@@ -1,0 +1,27 @@
+// The marks that help the player steer.
+import browser
+import math { tau }
+import ../rules/flight { Flight, safe_roll }
+import ./brush { Pen, fill_circle, stroke, stroke_dashed, trace_circle, trace_line }
+import ./vector { Vector }
+
+pub fn draw_sights(pen: Pen, flight: Flight, hot_spot: Vector) {
+  trace_circle(pen, Vector {}, F64(safe_roll))
+  stroke_dashed(pen, if flight.overhang() > 0 { "#ffe9a8" } else { "#ffffff50" }, 44.0, [
+    1.0, 150.0,
+  ])
+
+  aim = Vector.at(flight.aim)
+  trace_line(pen, [hot_spot, aim])
+  stroke_dashed(pen, "#ffffffc0", 36.0, [70.0, 110.0])
+  fill_circle(pen, aim, 80.0, "#fff")
+  stroke(pen, "#00000090", 26.0)
+
+  for quarter in 0..4 {
+    middle = (F64(quarter) + 0.5) * tau / 4.0
+    pen.begin_path()
+    pen.arc(hot_spot.x, hot_spot.y, 680, middle - 0.5, middle + 0.5)
+    stroke(pen, "#40100070", 100.0)
+    stroke(pen, "#fff", 46.0)
+  }
+}

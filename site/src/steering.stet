@@ -1,0 +1,73 @@
+// Turns drags and arrow keys into an aim for the hot spot.
+import ./draw/frame { stage_span }
+import ./game
+import ./rules/point { Point }
+
+// How far ahead of the hot spot an arrow key puts the aim.
+const lead = 400
+
+var held_arrows = Set<Point>()
+
+// The pointer that's dragging. Other fingers are free to turn valves.
+var dragging: Int? = none
+
+table arrow(key: Str) -> Point? {
+  "ArrowLeft"  => Point { x: -lead }
+  "ArrowRight" => Point { x: lead }
+  "ArrowUp"    => Point { y: -lead }
+  "ArrowDown"  => Point { y: lead }
+  else         => none
+}
+
+// Where on the shield an event of the stage happened.
+pub fn place_of(event: PointerEvent) -> Point {
+  Point { x: from_middle(event.x / event.width), y: from_middle(event.y / event.height) }
+}
+
+fn from_middle(share: F64) -> Int { ((share - 0.5) * stage_span).to_int_clamped(-99_999, 99_999) }
+
+pub fn grab(event: PointerEvent) {
+  if event.button != 0 { return }
+  @dragging = event.id
+  game.steer(place_of(event))
+}
+
+pub fn drag(event: PointerEvent) {
+  if @dragging == event.id { game.steer(place_of(event)) }
+}
+
+pub fn let_go(event: PointerEvent) {
+  if @dragging == event.id { @dragging = none }
+}
+
+pub fn hold_key(event: KeyEvent) {
+  if event.alt or event.ctrl or event.meta { return }
+  @held_arrows.add(arrow(event.key) else return)
+  event.prevent_default()
+  follow_arrows()
+}
+
+pub fn release_key(event: KeyEvent) { @held_arrows.swap_remove(arrow(event.key) else return) }
+
+fn follow_arrows() {
+  var aim = game.flight.hot_spot
+  for step in @held_arrows { aim = Point { x: aim.x + step.x, y: aim.y + step.y } }
+  game.steer(aim)
+}
+
+task keep_following_arrows {
+  run while @held_arrows.size > 0
+
+  loop {
+    _ = await Window.next_frame()
+    follow_arrows()
+  }
+}
+
+// A key that's let go in another window is never reported.
+task release_on_blur {
+  loop {
+    await Window.wait_for(["blur"])
+    @held_arrows = Set()
+  }
+}

@@ -1,0 +1,46 @@
+import test_tabs { css, wait }
+import ./helpers { is_aimed_at, is_blazing, point_at, start_flight }
+
+with test_tabs
+
+test "a drag moves the heat, which stays when the button is let go" {
+  tab = start_flight()
+  point_at(tab, Point {})
+  tab.pointer_down()
+  point_at(tab, Point { x: -3000 })
+  tab.pointer_up()
+  point_at(tab, Point { x: 3500 })
+  wait(20s)
+  expect is_aimed_at(tab, Point { x: -3000 })
+  expect is_blazing(tab, Point { x: -3000 }) and not is_blazing(tab, Point {})
+}
+
+test "a drag off the shield aims at its edge" {
+  tab = start_flight()
+  point_at(tab, Point {})
+  tab.pointer_down()
+  point_at(tab, Point { x: 9000 })
+  wait(1s)
+  expect is_aimed_at(tab, Point { x: 4800 })
+}
+
+test "a finger can steer again after its touch is interrupted" {
+  tab = start_flight()
+  middle = tab.bounding_box(css("#stage")).width / 2.0
+  tab.finger_down(css("#stage"), middle, middle)
+  tab.cancel_touch()
+  tab.finger_down(css("#stage"), middle, middle, finger: 2)
+  tab.finger_move(css("#stage"), middle, middle / 2.0, finger: 2)
+  wait(1s)
+  expect is_aimed_at(tab, Point { y: -2850 })
+}
+
+test "a tap on an arrow key nudges the aim, and holding it goes on to the edge" {
+  tab = start_flight()
+  tab.press("down")
+  wait(2s)
+  expect is_aimed_at(tab, Point { y: 400 })
+  tab.key_down("up")
+  wait(5s)
+  expect is_aimed_at(tab, Point { y: -4800 })
+}
