@@ -30,4 +30,7 @@ canvas { position: absolute; inset: 0; width: 100%; height: 100%; }
   place-self: center;
   width: min(100%, max(100dvh - 140px, 290px));
   aspect-ratio: 1;
+  container-type: inline-size;
 }
+
+.pinned { position: absolute; translate: -50% -50%; --valve-size: max(5.4cqw, 30px); }

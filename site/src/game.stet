@@ -1,6 +1,7 @@
 // The state of the game, and the clock that drives it.
 import ./draw/vector { Vector }
 import ./rules/flight { Flight }
+import ./rules/pipes { Pipe }
 import ./rules/point { Point }
 import ./rules/units { ticks_per_second }
 
@@ -32,3 +33,5 @@ task fly {
 }
 
 pub fn steer(aim: Point) { @flight.steer(aim) }
+
+pub fn press(pipe: Pipe) { @flight.press(pipe) }

@@ -10,6 +10,7 @@ var held_arrows = Set<Point>()
 
 // The pointer that's dragging. Other fingers are free to turn valves.
 var dragging: Int? = none
+pub live is_dragging = @dragging is not none
 
 table arrow(key: Str) -> Point? {
   "ArrowLeft"  => Point { x: -lead }

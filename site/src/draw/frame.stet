@@ -15,3 +15,6 @@ pub fn Frame.place(self, across: F64, down: F64) -> Vector {
 }
 
 pub fn Frame.fill(self, pen: Pen) { pen.fill_rect(@corner.x, @corner.y, @size.x, @size.y) }
+
+// How far across or down the stage a coordinate is, for things that lie over the canvas.
+pub fn stage_percent(coordinate: F64) -> F64 { 50.0 + 100.0 * coordinate / stage_span }

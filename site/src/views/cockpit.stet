@@ -1,5 +1,6 @@
 // The screen on which the capsule is flown.
 import ../steering
+import ./valves { ShieldValves }
 
 pub view Cockpit() {
   <div class="screen cockpit">
@@ -11,6 +12,7 @@ pub view Cockpit() {
         on.pointerup={steering.let_go(event)}
         on.pointercancel={steering.let_go(event)}
       ></div>
+      <ShieldValves/>
     </div>
   </div>
 }

@@ -1,0 +1,35 @@
+.valve {
+  display: grid;
+  place-content: center;
+  flex: none;
+  width: var(--valve-size, 38px);
+  height: var(--valve-size, 38px);
+  min-height: 0;
+  padding: 0;
+  border: 2px solid #c3cde0;
+  border-radius: 50%;
+  background: radial-gradient(circle at 35% 30%, #3a4560, #141927);
+  box-shadow: 0 2px 8px #000a;
+  color: #fff;
+  font: 700 calc(var(--valve-size, 38px) * 0.46) / 1 var(--font-sans);
+  cursor: pointer;
+  touch-action: none;
+  transition: scale 0.1s, box-shadow 0.2s;
+}
+
+.valve:hover { scale: 1.1; }
+
+.valve[aria-pressed="true"] {
+  border-color: #fff;
+  background: var(--coolant);
+  box-shadow: 0 0 16px 2px var(--coolant);
+  color: #04202e;
+}
+
+.valve.stuck { border: 3px dashed #ffe14d; box-shadow: 0 0 0 4px #000b; }
+
+@media (prefers-reduced-motion: no-preference) {
+  .valve.stuck { animation: rattle 0.16s infinite alternate; }
+}
+
+@keyframes rattle { from { rotate: -12deg; } to { rotate: 12deg; } }

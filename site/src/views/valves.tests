@@ -1,0 +1,41 @@
+import test_tabs { BrowserTab, css, wait }
+import ../helpers { color_at, start_flight }
+import ../rules/point { Point }
+
+with test_tabs
+
+// This is on a straight length of branch 1, between its second and third tiles.
+fn is_branch_1_blue(tab: BrowserTab) -> Bool {
+  wait(1s)
+  color = color_at(tab, Point { x: 4100, y: -866 - 42 })
+  color.b > 200 and color.r < 160
+}
+
+test "a branch shows coolant only while its main is open too" {
+  tab = start_flight()
+  tab.click("Branch 1")
+  expect tab.attribute("Branch 1", "aria-pressed") == "true" and not is_branch_1_blue(tab)
+  tab.click("Main A")
+  expect is_branch_1_blue(tab)
+  tab.click("Main A")
+  expect not is_branch_1_blue(tab)
+}
+
+test "a valve's key turns it once, however long it's held" {
+  tab = start_flight()
+  tab.key_down("b")
+  tab.key_repeat("b")
+  tab.key_up("b")
+  tab.press("4")
+  expect tab.texts(css(".valve[aria-pressed=true]")) == ["B", "4"]
+}
+
+test "one finger can turn a valve while another steers" {
+  tab = start_flight()
+  tab.finger_down(css("#stage"), 100.0, 300.0)
+  tab.finger_down("Main C", 15.0, 15.0, finger: 2)
+  tab.finger_up(finger: 2)
+  tab.finger_up()
+  tab.tap("Branch 5")
+  expect tab.texts(css(".valve[aria-pressed=true]")) == ["C", "5"]
+}
