@@ -21,7 +21,7 @@ body { background: #05060f; }
 main { position: relative; color: var(--ink); }
 canvas { position: absolute; inset: 0; width: 100%; height: 100%; }
 
-.screen { position: relative; display: grid; grid-template-areas: "stage"; gap: 12px; min-height: 100dvh; padding: 14px 20px; }
+.screen { position: relative; display: grid; gap: 12px; min-height: 100dvh; padding: 14px 20px; }
 
 /* The canvas draws the shield wherever this empty square is. */
 #stage {
@@ -34,3 +34,29 @@ canvas { position: absolute; inset: 0; width: 100%; height: 100%; }
 }
 
 .pinned { position: absolute; translate: -50% -50%; --valve-size: max(5.4cqw, 30px); }
+
+h1, h2, h3, p { margin: 0; }
+h1 { font-family: var(--font-heading); font-weight: 700; letter-spacing: 0.02em; text-transform: uppercase; }
+small { color: var(--faint); font-size: 0.8rem; }
+
+.panel { padding: 14px 16px; border: 1px solid var(--line); border-radius: 12px; background: var(--glass); }
+
+.panel h2 {
+  color: var(--faint);
+  font: 600 0.72rem var(--font-sans);
+  letter-spacing: 0.12em;
+  text-transform: uppercase;
+}
+
+.in-danger { --tone: var(--alarm); }
+.lost { --tone: #8f8b99; }
+
+@media (max-width: 1000px), (max-height: 620px) {
+  .screen { gap: 6px; padding: 8px; }
+  .panel { padding: 7px 10px; }
+  small { font-size: 0.7rem; }
+}
+
+@media (orientation: portrait) {
+  #stage { width: min(100%, max(100dvh - 440px, 300px)); }
+}

@@ -1,4 +1,5 @@
 // The state of the game, and the clock that drives it.
+import router
 import ./draw/vector { Vector }
 import ./rules/flight { Flight }
 import ./rules/pipes { Pipe }
@@ -8,7 +9,7 @@ import ./rules/units { ticks_per_second }
 // A longer gap between frames is a stall, which shouldn't cost the player any shield.
 const longest_frame_ms = 250.0
 
-pub var flight = Flight(:orbit, Random.below(1_000_000))
+pub var flight = Flight(:orbit, choose_seed())
 
 // How many seconds of the flight pass in each real one.
 pub var pace = 3
@@ -18,6 +19,11 @@ var ticks_owed = 0.0
 
 // The rules move the hot spot once a tick. This is where it is in between, so that it glides.
 pub live hot_spot = Vector.at(@flight.hot_spot).mix(Vector.at(@flight.next_hot_spot()), @ticks_owed)
+
+// An address such as ?flight=7 always gives the same stowage and the same troubles.
+fn choose_seed() -> Int {
+  router.query("flight")?.to_int() else Random.below(1_000_000)
+}
 
 task fly {
   var last_frame = await Window.next_frame()

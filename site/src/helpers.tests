@@ -3,7 +3,7 @@ import ./rules/point { Point }
 
 // Frames are few, so that a long wait is quick.
 pub fn start_flight() -> BrowserTab {
-  tab = open_tab("/")
+  tab = open_tab("/?flight=7")
   tab.set_frame_rate(5)
   tab
 }

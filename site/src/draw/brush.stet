@@ -66,3 +66,17 @@ pub fn glow(pen: Pen, center: Vector, radius: F64, color: Color, strength: F64) 
   pen.fill_style = light
   pen.fill()
 }
+
+// A paint whose colors blend outward between two radii. Each stop is a share of the way, and a
+// color.
+pub fn rings(
+  pen: Pen,
+  center: Vector,
+  inner: F64,
+  outer: F64,
+  stops: [(F64, Str)],
+) -> CanvasGradient {
+  paint = pen.create_radial_gradient(center.x, center.y, inner, center.x, center.y, outer)
+  for (share, color) in stops { paint.add_color_stop(share, color) }
+  paint
+}

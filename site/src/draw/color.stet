@@ -27,7 +27,7 @@ const tile_ramp: Ramp = [
   (900, 0xe04a17), (1200, 0xff9422), (1550, 0xffd766), (1950, 0xfffbe8),
 ]
 
-const coolant_ramp: Ramp = [(0, 0x19c8ff), (250, 0x8fe9ff), (450, 0xffffff), (750, 0xff8fd0)]
+const coolant_ramp: Ramp = [(0, 0x19c8ff), (280, 0x7fe4ff), (420, 0xffffff), (620, 0xff7ac8)]
 
 pub fn glow_color(temperature: Temperature) -> Color { along(tile_ramp, temperature) }
 pub fn coolant_color(temperature: Temperature) -> Color { along(coolant_ramp, temperature) }
@@ -40,4 +40,4 @@ fn along(ramp: Ramp, temperature: Temperature) -> Color {
 }
 
 expect glow_color(-5 * degree) == Color(0x56647e) and glow_color(9000 * degree) == Color(0xfffbe8)
-expect coolant_color(600 * degree).css(0.5) == "rgb(255 199 231 / 50%)"
+expect coolant_color(520 * degree).css(0.5) == "rgb(255 188 227 / 50%)"

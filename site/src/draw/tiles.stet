@@ -5,7 +5,7 @@ import math { tau }
 import ../rules/honeycomb { TileId, centers, tile_count }
 import ../rules/shield { Shield }
 import ../rules/tile { Tile, full_thickness }
-import ./brush { Pen, draw_line, fill_circle, fill_shape, noise, stroke }
+import ./brush { Pen, draw_line, fill_circle, fill_shape, noise, stroke, trace_line }
 import ./color { Color, glow_color }
 import ./vector { Vector }
 
@@ -13,6 +13,7 @@ pub const face_radius = 5080.0
 pub const rim_radius = 5300.0
 const corner_radius = 577.0
 const soot = Color(0x0d0809)
+const char = Color(0x1c0606)
 
 pub const cells: List<List<Vector>> = centers.map(center => cell_around(Vector.at(center)))
 
@@ -49,7 +50,7 @@ pub fn draw_rim(pen: Pen, metal: Color) {
 pub fn share_left(tile: Tile) -> F64 { F64(tile.thickness) / F64(full_thickness) }
 
 pub fn draw_tile(pen: Pen, id: TileId, tile: Tile, color: Color) {
-  fill_shape(pen, shrunk_cell(id, 0.95), color.mix(soot, 0.66).css())
+  fill_shape(pen, shrunk_cell(id, 0.95), color.mix(char, 0.74).css())
   if tile.is_burned_through() {
     draw_hole(pen, id, color)
     return
@@ -57,10 +58,20 @@ pub fn draw_tile(pen: Pen, id: TileId, tile: Tile, color: Color) {
 
   left = share_left(tile)
   face = shrunk_cell(id, 0.3 + 0.62 * left, roughness: 0.3 * (1.0 - left))
-  fill_shape(pen, face, color.css())
+  trace_line(pen, face)
+  pen.fill_style = sheen(pen, Vector.at(centers[id]), color)
+  pen.fill()
   draw_line(pen, face[4..=10], color.mix(Color(0xffffff), 0.22).css(), 30.0)
   if tile.is_cracked() { draw_crack(pen, id, "#fff6c9") }
   if tile.condition == :sealed { draw_crack(pen, id, "#5fb8c9") }
+}
+
+fn sheen(pen: Pen, center: Vector, color: Color) -> CanvasGradient {
+  light =
+    pen.create_radial_gradient(center.x - 80.0, center.y - 140.0, 120, center.x, center.y, 720)
+  light.add_color_stop(0, (color * 1.08).css())
+  light.add_color_stop(1, color.mix(char, 0.34).css())
+  light
 }
 
 // A tile's outline, with a point at each corner and halfway along each side.

@@ -29,6 +29,11 @@ pub fn Pipe.title(self) -> Text {
   if feeder(self) is none { "Main {@mark}" } else { "Branch {@mark}" }
 }
 
+// The valves that have to be open for this pipe to run, such as "B + 3".
+pub fn Pipe.route(self) -> Text {
+  if feeder(self) is some(main) { "{main.mark} + {@mark}" } else { @mark }
+}
+
 pub fn pipe_under(tile: Int) -> Pipe? {
   Pipe.all.first_where(pipe => pipe.first <= tile < pipe.end)
 }

@@ -22,7 +22,8 @@ fn animate(canvas: HTMLCanvasElement) {
   pen = canvas.get_context("2d") else return
   loop {
     now = await Window.next_frame()
-    frame = fit_to_stage(pen, now / 1000.0) else continue
+    is_calm = Window.matches_media("(prefers-reduced-motion: reduce)")
+    frame = fit_to_stage(pen, if is_calm { 0.0 } else { now / 1000.0 }) else continue
     scene.draw_reentry(pen, frame, game.flight, game.hot_spot)
   }
 }

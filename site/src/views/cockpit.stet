@@ -1,9 +1,13 @@
 // The screen on which the capsule is flown.
+import ../game
 import ../steering
+import ./cargo { CargoGauges, CrateMarkers }
+import ./instruments { CabinGauge, CoolantGauge, Countdown }
 import ./valves { ShieldValves }
 
 pub view Cockpit() {
   <div class="screen cockpit">
+    <header class="panel"><h1>{game.flight.mission.title}</h1><Countdown/></header>
     <div id="stage">
       <div
         class="grip"
@@ -12,7 +16,10 @@ pub view Cockpit() {
         on.pointerup={steering.let_go(event)}
         on.pointercancel={steering.let_go(event)}
       ></div>
+      <CrateMarkers crates={game.flight.cabin.crates}/>
       <ShieldValves/>
     </div>
+    <div class="left"><CoolantGauge/><CabinGauge/></div>
+    <div class="right"><CargoGauges/></div>
   </div>
 }

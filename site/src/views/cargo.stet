@@ -1,0 +1,62 @@
+// The crates in flight: a gauge for each, and a marker where it sits behind the shield.
+import icons { Icon }
+import ../draw/frame { stage_percent }
+import ../draw/vector { Vector }
+import ../game
+import ../rules/crate { Crate, Kind }
+import ../rules/units { whole_degrees }
+import ./instruments { Bar }
+
+pub table kind_icon(kind: Kind) -> icons.Drawing {
+  :living   => icons.sprout
+  :food     => icons.utensils
+  :medical  => icons.cross
+  :personal => icons.heart
+  :science  => icons.flask_conical
+  :hardware => icons.wrench
+}
+
+pub view CargoGauges() {
+  <section class="panel cargo">
+    <h2>"Cargo"<span>"Now / limit"</span></h2>
+    <ul>
+      for crate in game.flight.cabin.crates key crate.kind { <CrateGauge crate={crate}/> }
+    </ul>
+  </section>
+}
+
+view CrateGauge(crate: Crate) {
+  live degrees = whole_degrees(crate.temperature)
+
+  <li class.in-danger={crate.is_in_danger()} class.lost={crate.is_lost}>
+    <span class="marker"><Icon name={kind_icon(crate.kind)}/></span>
+    <p><b>{crate.kind.label}</b><span class="reading">"{@degrees}/{crate.kind.limit}°"</span></p>
+    <Bar amount={@degrees} whole={crate.kind.limit}/>
+    <small>
+      if crate.is_lost {
+        "Lost. It reached {whole_degrees(crate.peak)}°"
+      } else {
+        "Cooled by {crate.bay.pipe.route()}"
+      }
+    </small>
+  </li>
+}
+
+pub view CrateMarkers(crates: [Crate]) {
+  for crate in crates key crate.kind {
+    place = Vector.at(crate.bay.center())
+    <span
+      class="pinned marker"
+      class.in-danger={crate.is_in_danger()}
+      class.lost={crate.is_lost}
+      style.left="{stage_percent(place.x)}%"
+      style.top="{stage_percent(place.y)}%"
+    >
+      <Icon name={kind_icon(crate.kind)}/>
+      <span
+        class="level"
+        style.height="{(100 * whole_degrees(crate.temperature) / crate.kind.limit).clamp(0, 100)}%"
+      ></span>
+    </span>
+  }
+}

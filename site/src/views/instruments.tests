@@ -1,0 +1,40 @@
+import test_tabs { css, role, wait }
+import ../helpers { start_flight }
+import ../rules/flight { Flight }
+import ../rules/units { whole_degrees }
+
+with test_tabs
+
+test "the clock counts down three seconds in each real one" {
+  tab = start_flight()
+  wait(10s)
+  expect tab.texts(role(:timer)) == ["8:30"] and tab.count(css("rect.flown")) == 4
+}
+
+test "the coolant gauge adds up, and foretells when the tank will be dry" {
+  tab = start_flight()
+  expect tab.texts(css(".coolant")) == ["Coolant 3,600 left, 0 spent No pipes running"]
+
+  // Branch 3 has no main, so three pipes run, at fifteen ticks a second.
+  for key in ["a", "1", "3", "0"] { tab.press(key) }
+  wait(4s)
+  expect tab.texts(css(".coolant"))
+    == ["Coolant 3,420 left, 180 spent 3 pipes running, dry in 3:48"]
+  for key in ["b", "c", "2", "4", "5", "6"] { tab.press(key) }
+  wait(23s)
+  expect tab.texts(css(".coolant")) == ["Coolant 0 left, 3,600 spent The tank is dry"]
+}
+
+test "each gauge shows its own crate's temperature and limit" {
+  tab = start_flight()
+  wait(50s)
+  var flight = Flight(:orbit, 7)
+  for _ in 0..750 { flight.advance() }
+  (crates, limits) = (flight.cabin.crates, [45, 55, 65, 80, 100, 125])
+  expect tab.texts(css(".reading"))
+    == List.filled_by(6, i => "{whole_degrees(crates[i].temperature)}/{limits[i]}°")
+  expect tab.texts(css(".cabin strong")) == ["{whole_degrees(flight.cabin.air)}°"]
+  notes = tab.texts(css(".cargo small"))
+  expect notes[0] == "Lost. It reached {whole_degrees(crates[0].peak)}°"
+  expect crates[2].bay.pipe == :branch_5 and notes[2] == "Cooled by C + 5"
+}
