@@ -20,9 +20,9 @@ pub fn point_at(tab: BrowserTab, place: Point) {
 }
 
 pub fn color_at(tab: BrowserTab, place: Point) -> TestColor {
-  (stage, canvas) = (tab.bounding_box(css("#stage")), tab.bounding_box(css("canvas")))
+  (stage, canvas) = (tab.bounding_box(css("#stage")), tab.bounding_box(css("#sharp")))
   (x, y) = on_stage(tab, place)
-  tab.color_at(css("canvas"), stage.x - canvas.x + x, stage.y - canvas.y + y)
+  tab.color_at(css("#sharp"), stage.x - canvas.x + x, stage.y - canvas.y + y)
 }
 
 // This looks a little off the tile's center, where its pipe doesn't hide it.

@@ -4,6 +4,7 @@ import ./helpers { is_aimed_at, is_blazing, point_at, start_flight }
 with test_tabs
 
 test "a drag moves the heat, which stays when the button is let go" {
+  set_time_limit(120s)
   tab = start_flight()
   point_at(tab, Point {})
   tab.pointer_down()

@@ -15,6 +15,8 @@ pub fn Frame.place(self, across: F64, down: F64) -> Vector {
   @corner + Vector { x: @size.x * across, y: @size.y * down }
 }
 
+pub fn Frame.clear(self, pen: Pen) { pen.clear_rect(@corner.x, @corner.y, @size.x, @size.y) }
+
 // Fills the canvas, or the part below `top`, with colors that blend from top to bottom.
 pub fn Frame.wash(self, pen: Pen, colors: [Color], top: F64? = none) {
   (from, to) = (top else @corner.y, @corner.y + @size.y)

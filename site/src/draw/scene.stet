@@ -11,10 +11,18 @@ import ./sky { draw_sky }
 import ./tiles { draw_hot_shield }
 import ./vector { Vector }
 
-pub fn draw_reentry(pen: Pen, frame: Frame, flight: Flight, hot_spot: Vector) {
-  fire = Fire { hot_spot, strength: F64(flight.fire()) / 100.0, time: frame.time }
+fn fire_of(frame: Frame, flight: Flight, hot_spot: Vector) -> Fire {
+  Fire { hot_spot, strength: F64(flight.fire()) / 100.0, time: frame.time }
+}
+
+pub fn draw_surroundings(pen: Pen, frame: Frame, flight: Flight, hot_spot: Vector) {
   draw_sky(pen, frame, F64(flight.tick) / F64(flight_ticks))
-  fire.draw_wake(pen)
+  fire_of(frame, flight, hot_spot).draw_wake(pen)
+}
+
+pub fn draw_capsule(pen: Pen, frame: Frame, flight: Flight, hot_spot: Vector) {
+  fire = fire_of(frame, flight, hot_spot)
+  frame.clear(pen)
   fire.draw_hull(pen)
   draw_hot_shield(pen, flight.shield)
   fire.draw_blaze(pen, flight.shield)

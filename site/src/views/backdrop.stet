@@ -1,4 +1,4 @@
-// The canvas that lies behind every screen, and is painted each frame.
+// The two canvases that lie behind every screen, and are painted each frame.
 import browser
 import page
 import ../draw/brush { Pen }
@@ -7,32 +7,45 @@ import ../draw/scene
 import ../draw/vector { Vector }
 import ../game
 
-// A denser screen than this costs more to fill than it gains in sharpness.
-const highest_density = 2.0
+// The sky and the flames cover the screen many times over. They're much quicker to paint with few
+// pixels, and the blur suits them.
+table Layer | highest_density: F64 {
+  soft      | 0.5
+  sharp     | 2.0
+}
 
 pub view Backdrop() {
+  <canvas id="soft" aria-hidden="true" on.mount={await animate(element, :soft)}></canvas>
   <canvas
+    id="sharp"
     role="img"
-    aria-label="The capsule's heat shield"
-    on.mount={await animate(element)}
+    aria-label="The capsule"
+    on.mount={await animate(element, :sharp)}
   ></canvas>
 }
 
-fn animate(canvas: HTMLCanvasElement) {
+fn animate(canvas: HTMLCanvasElement, layer: Layer) {
   pen = canvas.get_context("2d") else return
   loop {
     now = await Window.next_frame()
     is_calm = Window.matches_media("(prefers-reduced-motion: reduce)")
-    frame = fit_to_stage(pen, if is_calm { 0.0 } else { now / 1000.0 }) else continue
-    scene.draw_reentry(pen, frame, game.flight, game.hot_spot)
+    frame = fit_to_stage(pen, layer, if is_calm { 0.0 } else { now / 1000.0 }) else continue
+    paint(pen, frame, layer)
+  }
+}
+
+fn paint(pen: Pen, frame: Frame, layer: Layer) {
+  match layer {
+    :soft => scene.draw_surroundings(pen, frame, game.flight, game.hot_spot)
+    :sharp => scene.draw_capsule(pen, frame, game.flight, game.hot_spot)
   }
 }
 
 // Sizes the canvas, and sets its pen to draw in the shield's units, from the middle of the stage.
-fn fit_to_stage(pen: Pen, time: F64) -> Frame? {
+fn fit_to_stage(pen: Pen, layer: Layer, time: F64) -> Frame? {
   (whole, stage) = (try page.rect("canvas"), try page.rect("#stage"))
   if stage.width < 1.0 { return none }
-  density = min(window.device_pixel_ratio, highest_density)
+  density = min(window.device_pixel_ratio, layer.highest_density)
   size = Vector { x: whole.width, y: whole.height }
   resize(pen.canvas, size * density)
 

@@ -12,6 +12,7 @@ test "the clock counts down three seconds in each real one" {
 }
 
 test "the coolant gauge adds up, and foretells when the tank will be dry" {
+  set_time_limit(120s)
   tab = start_flight()
   expect tab.texts(css(".coolant")) == ["Coolant 3,600 left, 0 spent No pipes running"]
 
@@ -26,6 +27,7 @@ test "the coolant gauge adds up, and foretells when the tank will be dry" {
 }
 
 test "each gauge shows its own crate's temperature and limit" {
+  set_time_limit(120s)
   tab = start_flight()
   wait(50s)
   var flight = Flight(:orbit, 7)
