@@ -1,6 +1,7 @@
 // The state of the game, and the clock that drives it.
 import router
 import ./draw/vector { Vector }
+import ./rules/alerts { alerts_of }
 import ./rules/flight { Flight }
 import ./rules/pipes { Pipe }
 import ./rules/point { Point }
@@ -10,6 +11,7 @@ import ./rules/units { ticks_per_second }
 const longest_frame_ms = 250.0
 
 pub var flight = Flight(:orbit, choose_seed())
+pub live alerts = alerts_of(@flight)
 
 // How many seconds of the flight pass in each real one.
 pub var pace = 3

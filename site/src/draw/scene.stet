@@ -6,7 +6,7 @@ import ./brush { Pen }
 import ./fire { Fire }
 import ./frame { Frame }
 import ./pipework { draw_pipes }
-import ./sights { draw_sights }
+import ./sights { draw_crack_beacons, draw_sights }
 import ./sky { draw_sky }
 import ./tiles { draw_hot_shield }
 import ./vector { Vector }
@@ -27,5 +27,6 @@ pub fn draw_capsule(pen: Pen, frame: Frame, flight: Flight, hot_spot: Vector) {
   draw_hot_shield(pen, flight.shield)
   fire.draw_blaze(pen, flight.shield)
   draw_pipes(pen, flight, frame.time)
+  draw_crack_beacons(pen, flight.shield, frame.time)
   draw_sights(pen, flight, hot_spot)
 }

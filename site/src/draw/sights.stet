@@ -2,7 +2,10 @@
 import browser
 import math { tau }
 import ../rules/flight { Flight, safe_roll }
-import ./brush { Pen, fill_circle, stroke, stroke_dashed, trace_circle, trace_line }
+import ../rules/honeycomb { centers }
+import ../rules/shield { Shield }
+import ./brush { Pen, fill_circle, fraction, stroke, stroke_dashed, trace_circle, trace_line }
+import ./color { Color }
 import ./vector { Vector }
 
 pub fn draw_sights(pen: Pen, flight: Flight, hot_spot: Vector) {
@@ -23,5 +26,15 @@ pub fn draw_sights(pen: Pen, flight: Flight, hot_spot: Vector) {
     pen.arc(hot_spot.x, hot_spot.y, 680, middle - 0.5, middle + 0.5)
     stroke(pen, "#40100070", 100.0)
     stroke(pen, "#fff", 46.0)
+  }
+}
+
+// Rings close in on each open crack, which would otherwise be easy to miss.
+pub fn draw_crack_beacons(pen: Pen, shield: Shield, time: F64) {
+  closing = fraction(time + 0.8)
+  for id, tile in shield.tiles {
+    if not tile.is_cracked() { continue }
+    trace_circle(pen, Vector.at(centers[id]), 1200.0 - 700.0 * closing)
+    stroke(pen, Color(0xfff06a).css(closing), 60.0)
   }
 }

@@ -1,6 +1,7 @@
 // The screen on which the capsule is flown.
 import ../game
 import ../steering
+import ./alert_list { AlertList }
 import ./cargo { CargoGauges, CrateMarkers }
 import ./instruments { CabinGauge, CoolantGauge, Countdown }
 import ./valves { ShieldValves }
@@ -19,7 +20,7 @@ pub view Cockpit() {
       <CrateMarkers crates={game.flight.cabin.crates}/>
       <ShieldValves/>
     </div>
-    <div class="left"><CoolantGauge/><CabinGauge/></div>
+    <div class="left"><CoolantGauge/><CabinGauge/><AlertList/></div>
     <div class="right"><CargoGauges/></div>
   </div>
 }

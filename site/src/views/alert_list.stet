@@ -1,0 +1,12 @@
+import ../game
+
+pub view AlertList() {
+  <ul role="log" aria-label="Alerts">
+    for alert in game.alerts key alert.title() {
+      <li class="panel" class.in-danger={alert.is_alarm()}>
+        <b>{alert.title()}</b>
+        <small>{alert.advice(game.flight.plumbing.tank.left > 0)}</small>
+      </li>
+    }
+  </ul>
+}
