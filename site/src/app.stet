@@ -1,12 +1,17 @@
 // Nine Minutes of Fire: a game about bringing a cargo capsule through reentry.
+import ./game
 import ./keys
 import ./steering
 import ./views/backdrop { Backdrop }
+import ./views/briefing { Briefing }
 import ./views/cockpit { Cockpit }
 
 view Page() {
   <main class="dark" on.keydown={keys.press(event)} on.keyup={steering.release_key(event)}>
     <Backdrop/>
-    <Cockpit/>
+    match game.phase {
+      :briefing => <Briefing/>
+      :flying => <Cockpit/>
+    }
   </main>
 }

@@ -1,10 +1,9 @@
-import test_tabs { open_tab, wait }
-import ./helpers { is_blazing }
+import test_tabs { wait }
+import ./helpers { is_blazing, start_flight }
 import ./rules/point { Point }
 
 test "the middle of the shield starts to glow, and its edge doesn't" with test_tabs {
-  tab = open_tab("/")
-  tab.set_frame_rate(4)
+  tab = start_flight()
   wait(1s)
   expect not is_blazing(tab, Point {})
   wait(17s)

@@ -2,7 +2,9 @@
 import router
 import ./draw/vector { Vector }
 import ./rules/alerts { alerts_of }
+import ./rules/autopilot
 import ./rules/flight { Flight }
+import ./rules/mission { Mission }
 import ./rules/pipes { Pipe }
 import ./rules/point { Point }
 import ./rules/units { ticks_per_second }
@@ -10,7 +12,14 @@ import ./rules/units { ticks_per_second }
 // A longer gap between frames is a stall, which shouldn't cost the player any shield.
 const longest_frame_ms = 250.0
 
-pub var flight = Flight(:orbit, choose_seed())
+pub type Phase = briefing | flying
+
+pub var phase = Phase.briefing
+pub var mission = Mission.orbit
+var seed = 0
+
+// During the briefing, this is a demonstration that the autopilot flies.
+pub var flight = demonstration()
 pub live alerts = alerts_of(@flight)
 
 // How many seconds of the flight pass in each real one.
@@ -22,24 +31,60 @@ var ticks_owed = 0.0
 // The rules move the hot spot once a tick. This is where it is in between, so that it glides.
 pub live hot_spot = Vector.at(@flight.hot_spot).mix(Vector.at(@flight.next_hot_spot()), @ticks_owed)
 
-// An address such as ?flight=7 always gives the same stowage and the same troubles.
-fn choose_seed() -> Int {
-  router.query("flight")?.to_int() else Random.below(1_000_000)
+// It joins the flight when the fire is already worth seeing.
+fn demonstration() -> Flight {
+  var shown = Flight(:orbit, 0)
+  for _ in 0..150 * ticks_per_second { autopilot.fly_one_tick(edit shown) }
+  shown
 }
 
-task fly {
+pub fn choose(chosen: Mission) { @mission = chosen }
+
+// An address such as ?flight=7 always gives the same stowage and the same troubles.
+pub fn launch() {
+  @seed = router.query("flight")?.to_int() else Random.below(1_000_000)
+  start_over()
+}
+
+pub fn start_over() {
+  @flight = Flight(@mission, @seed)
+  @ticks_owed = 0.0
+  @phase = :flying
+}
+
+pub fn steer(aim: Point) {
+  if @phase == :flying { @flight.steer(aim) }
+}
+
+pub fn press(pipe: Pipe) {
+  if @phase == :flying { @flight.press(pipe) }
+}
+
+task keep_time {
   var last_frame = await Window.next_frame()
-  while not @flight.has_landed() {
+  loop {
     now = await Window.next_frame()
-    @ticks_owed += min(now - last_frame, longest_frame_ms) / 1000.0 * F64(@pace * ticks_per_second)
+    pass_time(min(now - last_frame, longest_frame_ms) / 1000.0)
     last_frame = now
-    while @ticks_owed >= 1.0 {
-      @flight.advance()
-      @ticks_owed -= 1.0
+  }
+}
+
+fn pass_time(seconds: F64) {
+  match @phase {
+    :briefing => {
+      for _ in 0..ticks_in(seconds) { autopilot.fly_one_tick(edit @flight) }
+      if @flight.has_landed() { @flight = Flight(:orbit, 0) }
+    }
+    :flying => {
+      for _ in 0..ticks_in(seconds) { @flight.advance() }
     }
   }
 }
 
-pub fn steer(aim: Point) { @flight.steer(aim) }
-
-pub fn press(pipe: Pipe) { @flight.press(pipe) }
+// How many whole ticks are due after this much real time. The remainder is kept for the next frame.
+fn ticks_in(seconds: F64) -> Int {
+  @ticks_owed += seconds * F64(@pace * ticks_per_second)
+  due = @ticks_owed.floor()
+  @ticks_owed -= due
+  due.to_int() else panic("a frame is only a few ticks long")
+}

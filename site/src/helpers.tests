@@ -1,10 +1,12 @@
-import test_tabs { BrowserTab, TestColor, css, open_tab }
+import test_tabs { BrowserTab, TestColor, css, open_tab, wait }
 import ./rules/point { Point }
 
 // Frames are few, so that a long wait is quick.
 pub fn start_flight() -> BrowserTab {
   tab = open_tab("/?flight=7")
   tab.set_frame_rate(5)
+  wait(400ms)
+  tab.click("Begin reentry")
   tab
 }
 

@@ -42,7 +42,7 @@ pub fn let_go(event: PointerEvent) {
 }
 
 pub fn hold_key(event: KeyEvent) {
-  if event.alt or event.ctrl or event.meta { return }
+  if game.phase != :flying or event.alt or event.ctrl or event.meta { return }
   @held_arrows.add(arrow(event.key) else return)
   event.prevent_default()
   follow_arrows()

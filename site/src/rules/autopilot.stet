@@ -1,4 +1,5 @@
-// A sensible pilot, who has only the player's controls. It shows that each mission can be won.
+// A sensible pilot, who has only the player's controls. It flies behind the first screen, and shows
+// in tests that each mission can be won.
 import ./crate { Crate }
 import ./flight { Flight, safe_roll }
 import ./honeycomb { TileId, centers, neighbors, tile_count }
