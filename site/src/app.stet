@@ -5,13 +5,15 @@ import ./steering
 import ./views/backdrop { Backdrop }
 import ./views/briefing { Briefing }
 import ./views/cockpit { Cockpit }
+import ./views/pause { PauseDialog }
 
 view Page() {
   <main class="dark" on.keydown={keys.press(event)} on.keyup={steering.release_key(event)}>
     <Backdrop/>
     match game.phase {
       :briefing => <Briefing/>
-      :flying => <Cockpit/>
+      :flying | :paused => <Cockpit/>
     }
+    if game.phase == :paused { <PauseDialog/> }
   </main>
 }

@@ -12,7 +12,7 @@ import ./rules/units { ticks_per_second }
 // A longer gap between frames is a stall, which shouldn't cost the player any shield.
 const longest_frame_ms = 250.0
 
-pub type Phase = briefing | flying
+pub type Phase = briefing | flying | paused
 
 pub var phase = Phase.briefing
 pub var mission = Mission.orbit
@@ -52,6 +52,28 @@ pub fn start_over() {
   @phase = :flying
 }
 
+pub fn return_to_briefing() {
+  @flight = demonstration()
+  @phase = :briefing
+}
+
+pub fn pause() {
+  if @phase == :flying { @phase = :paused }
+}
+
+pub fn resume() {
+  if @phase == :paused { @phase = :flying }
+}
+
+task pause_when_away {
+  loop {
+    await Window.wait_for(["blur", "visibilitychange"])
+    pause()
+  }
+}
+
+pub fn set_pace(chosen: Int) { @pace = chosen }
+
 pub fn steer(aim: Point) {
   if @phase == :flying { @flight.steer(aim) }
 }
@@ -78,6 +100,7 @@ fn pass_time(seconds: F64) {
     :flying => {
       for _ in 0..ticks_in(seconds) { @flight.advance() }
     }
+    :paused => return
   }
 }
 

@@ -4,9 +4,11 @@ import ./game
 import ./rules/pipes { Pipe }
 import ./steering
 
-type Order = turn(Pipe)
+type Order = turn(Pipe) | pause
 
-live commands = Pipe.all.map(valve_command)
+live commands =
+  Pipe.all.map(valve_command) + [Command { id: Order.pause, label: "Pause", keys: "p" }]
+
 var listener = Listener()
 
 fn valve_command(pipe: Pipe) -> Command<Order> {
@@ -20,5 +22,6 @@ pub fn press(event: KeyEvent) {
   if event.repeat { return }
   match @listener.press(event, @commands) else return {
     :turn(pipe) => game.press(pipe)
+    :pause => game.pause()
   }
 }

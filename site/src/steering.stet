@@ -65,10 +65,10 @@ task keep_following_arrows {
   }
 }
 
-// A key that's let go in another window is never reported.
-task release_on_blur {
-  loop {
-    await Window.wait_for(["blur"])
-    @held_arrows = Set()
-  }
+// Nothing hears of a key or a button that's let go during a pause, or in another window.
+task release_everything {
+  restart on game.phase
+
+  @held_arrows = Set()
+  @dragging = none
 }

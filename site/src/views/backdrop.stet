@@ -28,7 +28,7 @@ fn animate(canvas: HTMLCanvasElement, layer: Layer) {
   pen = canvas.get_context("2d") else return
   loop {
     now = await Window.next_frame()
-    is_calm = Window.matches_media("(prefers-reduced-motion: reduce)")
+    is_calm = game.phase == :paused or Window.matches_media("(prefers-reduced-motion: reduce)")
     frame = fit_to_stage(pen, layer, if is_calm { 0.0 } else { now / 1000.0 }) else continue
     paint(pen, frame, layer)
   }

@@ -1,4 +1,5 @@
 // The screen on which the capsule is flown.
+import icons { Icon }
 import ../game
 import ../steering
 import ./alert_list { AlertList }
@@ -8,7 +9,7 @@ import ./valves { ShieldValves }
 
 pub view Cockpit() {
   <div class="screen cockpit">
-    <header class="panel"><h1>{game.flight.mission.title}</h1><Countdown/></header>
+    <header class="panel"><h1>{game.flight.mission.title}</h1><Countdown/><TimeControls/></header>
     <div id="stage">
       <div
         class="grip"
@@ -22,5 +23,18 @@ pub view Cockpit() {
     </div>
     <div class="left"><CoolantGauge/><CabinGauge/><AlertList/></div>
     <div class="right"><CargoGauges/></div>
+  </div>
+}
+
+view TimeControls() {
+  <div class="controls">
+    <div class="segmented" role="group" aria-label="Speed">
+      for pace in [1, 3, 6] {
+        <button aria-pressed={game.pace == pace} on.click={game.set_pace(pace)}>"{pace}×"</button>
+      }
+    </div>
+    <button class="ghost icon" aria-label="Pause" on.click={game.pause()}>
+      <Icon name={icons.pause}/>
+    </button>
   </div>
 }

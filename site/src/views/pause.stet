@@ -1,0 +1,32 @@
+// What shows while the flight is paused, which is also the game's help.
+import widgets/dialog
+import widgets/shortcuts { KeyCaps }
+import ../game
+import ./briefing { Lessons }
+
+pub view PauseDialog() {
+  <dialog.Dialog
+    aria-label="Paused"
+    on.close={game.resume()}
+    on.keydown={if event.key.lower_ascii() == "p" and not event.repeat { game.resume() }}
+  >
+    <div class="stack">
+      <h2>"Paused"</h2>
+      <Lessons/>
+      <p class="muted">
+        "Coolant turns from blue to white to pink as it warms, so the end of a pipe gets the least help. "
+        "Outside the dotted ring, the fire wears fewer tiles but heats the cabin."
+      </p>
+      <p class="muted">
+        "The arrow keys move the fire, each valve's key is written on it, and "
+        <KeyCaps keys="p"/>
+        " pauses."
+      </p>
+      <div class="row">
+        <button class="primary" autofocus on.click={game.resume()}>"Resume"</button>
+        <button on.click={game.start_over()}>"Start over"</button>
+        <button on.click={game.return_to_briefing()}>"Missions"</button>
+      </div>
+    </div>
+  </dialog.Dialog>
+}

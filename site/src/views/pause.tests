@@ -1,0 +1,59 @@
+import test_tabs { css, role, wait }
+import ../helpers { is_aimed_at, start_flight }
+import ../rules/point { Point }
+
+with test_tabs
+
+test "a pause stops the clock, the coolant and the controls" {
+  tab = start_flight()
+  tab.press("a")
+  wait(2s)
+  tab.press("p")
+  tab.press("b")
+  wait(2s)
+  tab.press(each("p", "escape", "enter"))
+  wait(2s)
+  expect tab.texts(role(:timer)) == ["8:48"]
+  expect tab.texts(css(".coolant p")) == ["3,540 left, 60 spent"]
+}
+
+test "an arrow key that's let go during a pause doesn't go on steering" {
+  tab = start_flight()
+  tab.key_down("down")
+  tab.click("Pause")
+  tab.key_up("down")
+  tab.click("Resume")
+  wait(2s)
+  expect is_aimed_at(tab, Point { y: 400 })
+}
+
+test "leaving the tab pauses the flight" {
+  tab = start_flight()
+  tab.hide()
+  tab.show()
+  expect tab.is_visible(role(:dialog, "Paused"))
+}
+
+test "starting over refills the tank and shuts the valves" {
+  tab = start_flight()
+  tab.press("a")
+  wait(1s)
+  tab.click("Pause")
+  tab.click("Start over")
+  wait(1s)
+  expect tab.texts(css(".coolant p")) == ["3,600 left, 0 spent"]
+    and tab.texts(role(:timer)) == ["8:57"]
+  tab.click("Pause")
+  tab.click("Missions")
+  expect tab.is_visible("Begin reentry")
+}
+
+test "the flight can run in real time, or at six times that" {
+  tab = start_flight()
+  tab.click("1×")
+  wait(2s)
+  expect tab.texts(role(:timer)) == ["8:58"]
+  tab.click("6×")
+  wait(2s)
+  expect tab.texts(role(:timer)) == ["8:46"]
+}
