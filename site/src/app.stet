@@ -5,6 +5,7 @@ import ./steering
 import ./views/backdrop { Backdrop }
 import ./views/briefing { Briefing }
 import ./views/cockpit { Cockpit }
+import ./views/descent { Descent }
 import ./views/pause { PauseDialog }
 
 view Page() {
@@ -13,6 +14,7 @@ view Page() {
     match game.phase {
       :briefing => <Briefing/>
       :flying | :paused => <Cockpit/>
+      :descending => <Descent/>
     }
     if game.phase == :paused { <PauseDialog/> }
   </main>

@@ -12,7 +12,7 @@ import ./rules/units { ticks_per_second }
 // A longer gap between frames is a stall, which shouldn't cost the player any shield.
 const longest_frame_ms = 250.0
 
-pub type Phase = briefing | flying | paused
+pub type Phase = briefing | flying | paused | descending
 
 pub var phase = Phase.briefing
 pub var mission = Mission.orbit
@@ -30,6 +30,8 @@ var ticks_owed = 0.0
 
 // The rules move the hot spot once a tick. This is where it is in between, so that it glides.
 pub live hot_spot = Vector.at(@flight.hot_spot).mix(Vector.at(@flight.next_hot_spot()), @ticks_owed)
+
+pub var seconds_since_fire = 0.0
 
 // It joins the flight when the fire is already worth seeing.
 fn demonstration() -> Flight {
@@ -49,6 +51,7 @@ pub fn launch() {
 pub fn start_over() {
   @flight = Flight(@mission, @seed)
   @ticks_owed = 0.0
+  @seconds_since_fire = 0.0
   @phase = :flying
 }
 
@@ -99,7 +102,9 @@ fn pass_time(seconds: F64) {
     }
     :flying => {
       for _ in 0..ticks_in(seconds) { @flight.advance() }
+      if @flight.has_landed() { @phase = :descending }
     }
+    :descending => @seconds_since_fire += seconds
     :paused => return
   }
 }

@@ -37,3 +37,11 @@ pub fn is_blazing(tab: BrowserTab, tile: Point) -> Bool {
 pub fn is_aimed_at(tab: BrowserTab, place: Point) -> Bool {
   color_at(tab, place) == TestColor { r: 255, g: 255, b: 255, a: 255 }
 }
+
+// The window is small meanwhile, since that makes its frames quicker to paint.
+pub fn fly_to_the_end(tab: BrowserTab) {
+  tab.click("6×")
+  tab.resize(480, 320)
+  wait(90_200ms)
+  tab.resize(1280, 800)
+}

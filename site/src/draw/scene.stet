@@ -1,4 +1,4 @@
-// Puts the pictures together.
+// Puts the pictures of the reentry together.
 import browser
 import ../rules/flight { Flight }
 import ../rules/units { flight_ticks }
@@ -22,7 +22,6 @@ pub fn draw_surroundings(pen: Pen, frame: Frame, flight: Flight, hot_spot: Vecto
 
 pub fn draw_capsule(pen: Pen, frame: Frame, flight: Flight, hot_spot: Vector) {
   fire = fire_of(frame, flight, hot_spot)
-  frame.clear(pen)
   fire.draw_hull(pen)
   draw_hot_shield(pen, flight.shield)
   fire.draw_blaze(pen, flight.shield)

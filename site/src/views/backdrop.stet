@@ -4,6 +4,8 @@ import page
 import ../draw/brush { Pen }
 import ../draw/frame { Frame, stage_span }
 import ../draw/scene
+import ../draw/sea { draw_dawn, draw_sea }
+import ../draw/splashdown { draw_splashdown }
 import ../draw/vector { Vector }
 import ../game
 
@@ -26,18 +28,26 @@ pub view Backdrop() {
 
 fn animate(canvas: HTMLCanvasElement, layer: Layer) {
   pen = canvas.get_context("2d") else return
+  var time = 0.0
   loop {
     now = await Window.next_frame()
-    is_calm = game.phase == :paused or Window.matches_media("(prefers-reduced-motion: reduce)")
-    frame = fit_to_stage(pen, layer, if is_calm { 0.0 } else { now / 1000.0 }) else continue
+    is_still = game.phase == :paused or Window.matches_media("(prefers-reduced-motion: reduce)")
+    if not is_still { time = now / 1000.0 }
+    frame = fit_to_stage(pen, layer, time) else continue
+    frame.clear(pen)
     paint(pen, frame, layer)
   }
 }
 
 fn paint(pen: Pen, frame: Frame, layer: Layer) {
-  match layer {
-    :soft => scene.draw_surroundings(pen, frame, game.flight, game.hot_spot)
-    :sharp => scene.draw_capsule(pen, frame, game.flight, game.hot_spot)
+  match (game.phase, layer) {
+    (:descending, :soft) => draw_dawn(pen, frame)
+    (:descending, :sharp) => {
+      draw_sea(pen, frame)
+      draw_splashdown(pen, game.seconds_since_fire)
+    }
+    (_, :soft) => scene.draw_surroundings(pen, frame, game.flight, game.hot_spot)
+    (_, :sharp) => scene.draw_capsule(pen, frame, game.flight, game.hot_spot)
   }
 }
 

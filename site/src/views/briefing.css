@@ -6,7 +6,7 @@
 }
 
 .words { grid-area: words; align-self: center; display: grid; gap: 22px; padding: 8px; }
-h1 { font-size: clamp(2.3rem, min(7.4vw, 12dvh), 6.4rem); line-height: 0.92; }
+h1 { font-size: clamp(2.3rem, min(6.6vw, 11dvh), 5.2rem); line-height: 0.92; }
 
 h1 span {
   display: block;

@@ -1,0 +1,12 @@
+// The words over the splashdown.
+import ../draw/splashdown { seconds_to_splash }
+import ../game
+
+pub view Descent() {
+  <div class="screen descent">
+    <h1>
+      if game.seconds_since_fire < seconds_to_splash { "Three good chutes" } else { "Splashdown" }
+    </h1>
+    <div id="stage"></div>
+  </div>
+}
