@@ -7,6 +7,7 @@ import ./views/briefing { Briefing }
 import ./views/cockpit { Cockpit }
 import ./views/descent { Descent }
 import ./views/pause { PauseDialog }
+import ./views/recovery { Recovery }
 
 view Page() {
   <main class="dark" on.keydown={keys.press(event)} on.keyup={steering.release_key(event)}>
@@ -15,6 +16,7 @@ view Page() {
       :briefing => <Briefing/>
       :flying | :paused => <Cockpit/>
       :descending => <Descent/>
+      :recovered => <Recovery/>
     }
     if game.phase == :paused { <PauseDialog/> }
   </main>

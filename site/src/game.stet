@@ -11,8 +11,9 @@ import ./rules/units { ticks_per_second }
 
 // A longer gap between frames is a stall, which shouldn't cost the player any shield.
 const longest_frame_ms = 250.0
+const seconds_of_descent = 6.5
 
-pub type Phase = briefing | flying | paused | descending
+pub type Phase = briefing | flying | paused | descending | recovered
 
 pub var phase = Phase.briefing
 pub var mission = Mission.orbit
@@ -68,6 +69,10 @@ pub fn resume() {
   if @phase == :paused { @phase = :flying }
 }
 
+pub fn recover() {
+  if @phase == :descending { @phase = :recovered }
+}
+
 task pause_when_away {
   loop {
     await Window.wait_for(["blur", "visibilitychange"])
@@ -104,8 +109,11 @@ fn pass_time(seconds: F64) {
       for _ in 0..ticks_in(seconds) { @flight.advance() }
       if @flight.has_landed() { @phase = :descending }
     }
-    :descending => @seconds_since_fire += seconds
-    :paused => return
+    :descending => {
+      @seconds_since_fire += seconds
+      if @seconds_since_fire >= seconds_of_descent { recover() }
+    }
+    :paused | :recovered => return
   }
 }
 

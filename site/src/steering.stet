@@ -12,7 +12,7 @@ var held_arrows = Set<Point>()
 var dragging: Int? = none
 pub live is_dragging = @dragging is not none
 
-table arrow(key: Str) -> Point? {
+pub table arrow(key: Str) -> Point? {
   "ArrowLeft"  => Point { x: -lead }
   "ArrowRight" => Point { x: lead }
   "ArrowUp"    => Point { y: -lead }

@@ -1,5 +1,5 @@
-// The colors that stand for temperatures.
-import ../rules/units { Temperature, degree }
+// The colors that stand for temperatures and thicknesses.
+import ../rules/units { Temperature, Thickness, degree, millimeter }
 
 pub data Color { red: F64, green: F64, blue: F64 }
 pub Color is vector
@@ -19,7 +19,7 @@ pub fn Color.css(self, opacity: F64 = 1.0) -> Text {
 
 fn channel(level: F64) -> Int { level.to_int_clamped(0, 255) }
 
-// Each step is a temperature in degrees and its color.
+// Each step is a number of degrees or millimeters, and its color.
 type Ramp = List<(Int, Int)>
 
 const tile_ramp: Ramp = [
@@ -29,14 +29,21 @@ const tile_ramp: Ramp = [
 
 const coolant_ramp: Ramp = [(0, 0x19c8ff), (280, 0x7fe4ff), (420, 0xffffff), (620, 0xff7ac8)]
 
-pub fn glow_color(temperature: Temperature) -> Color { along(tile_ramp, temperature) }
-pub fn coolant_color(temperature: Temperature) -> Color { along(coolant_ramp, temperature) }
+const scar_ramp: Ramp = [
+  (0, 0x35302f), (10, 0x4d3a30), (22, 0x8a5630), (32, 0xc4935a), (40, 0xe9d8b4),
+]
 
-fn along(ramp: Ramp, temperature: Temperature) -> Color {
-  degrees = temperature / degree
-  next = ramp.partition_point(step => step.0 <= degrees).clamp(1, ramp.size - 1)
+pub fn scar_color(thickness: Thickness) -> Color { along(scar_ramp, thickness / millimeter) }
+pub fn glow_color(temperature: Temperature) -> Color { along(tile_ramp, temperature / degree) }
+
+pub fn coolant_color(temperature: Temperature) -> Color {
+  along(coolant_ramp, temperature / degree)
+}
+
+fn along(ramp: Ramp, level: Int) -> Color {
+  next = ramp.partition_point(step => step.0 <= level).clamp(1, ramp.size - 1)
   ((low, from), (high, to)) = (ramp[next - 1], ramp[next])
-  Color(from).mix(Color(to), F64(degrees - low) / F64(high - low))
+  Color(from).mix(Color(to), F64(level - low) / F64(high - low))
 }
 
 expect glow_color(-5 * degree) == Color(0x56647e) and glow_color(9000 * degree) == Color(0xfffbe8)

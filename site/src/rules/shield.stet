@@ -78,3 +78,5 @@ pub fn Shield.leak_into(self, bay: Bay) -> Temperature {
 pub fn Shield.average_leak(self) -> Temperature { @tiles.sum(tile => tile.leak()) / tile_count }
 
 pub fn Shield.hole_count(self) -> Int { @tiles.count(tile => tile.is_burned_through()) }
+
+pub fn Shield.average_thickness(self) -> Int { @tiles.sum(tile => tile.thickness) / tile_count }

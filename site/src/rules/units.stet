@@ -20,6 +20,12 @@ pub fn whole_degrees(temperature: Temperature) -> Int {
   temperature.ceil_div(degree)
 }
 
+// It's rounded up, so that only a hole reads as nothing.
+pub fn millimeters_text(thickness: Int) -> Text {
+  tenths = thickness.ceil_div(millimeter / 10)
+  "{tenths / 10}.{tenths % 10} mm"
+}
+
 // A time as minutes and seconds, rounded up so that a countdown reads 0:00 only when it's over.
 pub fn clock_text(ticks: Int) -> Text {
   seconds = ticks.ceil_div(ticks_per_second)
@@ -28,3 +34,4 @@ pub fn clock_text(ticks: Int) -> Text {
 
 expect [whole_degrees(45_000), whole_degrees(45_001), whole_degrees(-1500)] == [45, 46, -1]
 expect [clock_text(flight_ticks), clock_text(1), clock_text(0)] == ["9:00", "0:01", "0:00"]
+expect [0, 1, 40_000_000].map(millimeters_text) == ["0.0 mm", "0.1 mm", "40.0 mm"]

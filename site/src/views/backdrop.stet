@@ -3,11 +3,13 @@ import browser
 import page
 import ../draw/brush { Pen }
 import ../draw/frame { Frame, stage_span }
+import ../draw/scars { draw_cold_shield }
 import ../draw/scene
 import ../draw/sea { draw_dawn, draw_sea }
 import ../draw/splashdown { draw_splashdown }
 import ../draw/vector { Vector }
 import ../game
+import ../inspection
 
 // The sky and the flames cover the screen many times over. They're much quicker to paint with few
 // pixels, and the blur suits them.
@@ -41,10 +43,14 @@ fn animate(canvas: HTMLCanvasElement, layer: Layer) {
 
 fn paint(pen: Pen, frame: Frame, layer: Layer) {
   match (game.phase, layer) {
-    (:descending, :soft) => draw_dawn(pen, frame)
+    (:descending | :recovered, :soft) => draw_dawn(pen, frame)
     (:descending, :sharp) => {
       draw_sea(pen, frame)
       draw_splashdown(pen, game.seconds_since_fire)
+    }
+    (:recovered, :sharp) => {
+      draw_sea(pen, frame)
+      draw_cold_shield(pen, game.flight.shield, inspection.lens, inspection.tile)
     }
     (_, :soft) => scene.draw_surroundings(pen, frame, game.flight, game.hot_spot)
     (_, :sharp) => scene.draw_capsule(pen, frame, game.flight, game.hot_spot)

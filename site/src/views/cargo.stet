@@ -42,21 +42,19 @@ view CrateGauge(crate: Crate) {
   </li>
 }
 
-pub view CrateMarkers(crates: [Crate]) {
+pub view CrateMarkers(crates: [Crate], shows_heat: Bool = true) {
   for crate in crates key crate.kind {
     place = Vector.at(crate.bay.center())
+    percent = (100 * whole_degrees(crate.temperature) / crate.kind.limit).clamp(0, 100)
     <span
       class="pinned marker"
-      class.in-danger={crate.is_in_danger()}
+      class.in-danger={shows_heat and crate.is_in_danger()}
       class.lost={crate.is_lost}
       style.left="{stage_percent(place.x)}%"
       style.top="{stage_percent(place.y)}%"
     >
       <Icon name={kind_icon(crate.kind)}/>
-      <span
-        class="level"
-        style.height="{(100 * whole_degrees(crate.temperature) / crate.kind.limit).clamp(0, 100)}%"
-      ></span>
+      if shows_heat { <span class="level" style.height="{percent}%"></span> }
     </span>
   }
 }

@@ -8,5 +8,6 @@ pub view Descent() {
       if game.seconds_since_fire < seconds_to_splash { "Three good chutes" } else { "Splashdown" }
     </h1>
     <div id="stage"></div>
+    <button on.click={game.recover()}>"Skip"</button>
   </div>
 }

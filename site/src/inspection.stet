@@ -1,0 +1,20 @@
+// What the player is looking at after splashdown.
+import ./draw/scars { Lens }
+import ./rules/honeycomb { TileId, centers, nearest_tile }
+import ./rules/point { Point }
+import ./steering
+
+pub var tile: TileId = 0
+pub var lens = Lens.scars
+
+pub fn look_through(chosen: Lens) { @lens = chosen }
+
+pub fn point_at(event: PointerEvent) { @tile = nearest_tile(steering.place_of(event)) }
+
+// Two of an arrow's steps are enough to reach the next tile.
+pub fn follow_arrow(event: KeyEvent) {
+  step = steering.arrow(event.key) else return
+  event.prevent_default()
+  here = centers[@tile]
+  @tile = nearest_tile(Point { x: here.x + 2 * step.x, y: here.y + 2 * step.y })
+}

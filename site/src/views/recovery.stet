@@ -1,0 +1,81 @@
+// The last screen, on the recovery ship's deck.
+import ../draw/scars { Lens }
+import ../game
+import ../inspection
+import ../rules/pipes { pipe_under }
+import ../rules/tile { Tile }
+import ../rules/units { millimeters_text, whole_degrees }
+import ./cargo { CrateMarkers }
+
+pub view Recovery() {
+  <div class="screen recovery">
+    <header class="panel">
+      <h1>{game.flight.mission.title}</h1>
+      <button on.click={game.start_over()}>"Fly it again"</button>
+      <button on.click={game.return_to_briefing()}>"Missions"</button>
+    </header>
+    <div
+      id="stage"
+      role="application"
+      tabindex="0"
+      aria-label="The scarred shield. The arrow keys choose a tile."
+      on.pointerdown={inspection.point_at(event)}
+      on.pointermove={inspection.point_at(event)}
+      on.keydown={inspection.follow_arrow(event)}
+    >
+      <CrateMarkers crates={game.flight.cabin.crates} shows_heat={false}/>
+    </div>
+    <div class="reports"><TileReport/><FlightReport/></div>
+  </div>
+}
+
+fn verdict(tile: Tile) -> Str {
+  if tile.is_burned_through() { return "Burned through" }
+  match tile.condition {
+    :sound => "In one piece"
+    :cracked(_) => "Cracked"
+    :sealed => "Crack sealed"
+  }
+}
+
+view TileReport() {
+  live tile = game.flight.shield.tiles[inspection.tile]
+
+  <section class="panel tile-report">
+    <h2>"Tile {inspection.tile + 1}"</h2>
+    <dl aria-live="polite">
+      <Figure name="Left">{millimeters_text(@tile.thickness)}</Figure>
+      <Figure name="Peak">"{whole_degrees(@tile.peak).with_commas()}°"</Figure>
+      <Figure name="State">{verdict(@tile)}</Figure>
+      <Figure name="Pipe">{pipe_under(inspection.tile)?.title() else "None"}</Figure>
+    </dl>
+    <small>"Point at any tile to measure it."</small>
+  </section>
+}
+
+view FlightReport() {
+  live tank = game.flight.plumbing.tank
+
+  <section class="panel flight-report">
+    <h2>"Whole shield"</h2>
+    <dl>
+      <Figure name="Average left">
+        {millimeters_text(game.flight.shield.average_thickness())}
+      </Figure>
+      <Figure name="Holes">{game.flight.shield.hole_count()}</Figure>
+      <Figure name="Coolant spent">{@tank.spent.with_commas()}</Figure>
+      <Figure name="Coolant left">{@tank.left.with_commas()}</Figure>
+    </dl>
+    <div class="segmented" role="group" aria-label="Show">
+      for lens in Lens.all {
+        <button aria-pressed={inspection.lens == lens} on.click={inspection.look_through(lens)}>
+          {lens.label}
+        </button>
+      }
+    </div>
+  </section>
+}
+
+view Figure(name: Str, children: view()) {
+  <div class="figure"><dt>{name}</dt><dd>children()</dd></div>
+}
