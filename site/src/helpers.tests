@@ -1,4 +1,5 @@
 import test_tabs { BrowserTab, TestColor, css, open_tab, wait }
+import ./rules/flight { Flight }
 import ./rules/point { Point }
 
 // Frames are few, so that a long wait is quick.
@@ -44,4 +45,35 @@ pub fn fly_to_the_end(tab: BrowserTab) {
   tab.resize(480, 320)
   wait(90_200ms)
   tab.resize(1280, 800)
+}
+
+// Seven places around the shield, none of which has a valve in the way.
+const stops = [
+  Point {},
+  Point { x: 3600 }, Point { x: 1800, y: 3000 }, Point { x: -1800, y: 3000 },
+  Point { x: -3600 }, Point { x: -1800, y: -3000 }, Point { x: 1800, y: -3000 },
+]
+
+// Moves the fire every twelve seconds and runs only the chiller, which saves some of the crates. This
+// flies that on the page, and again by the rules alone.
+pub fn land_after_circling() -> (BrowserTab, Flight) {
+  tab = start_flight()
+  tab.click("6×")
+
+  // The stage is then 380 pixels wide, so that each stop falls on a whole pixel.
+  tab.resize(900, 520)
+  var flight = Flight(:orbit, 7)
+  tab.press("0")
+  flight.press(:cabin)
+  for turn in 0..45 {
+    point_at(tab, stops[turn % stops.size])
+    tab.pointer_down()
+    tab.pointer_up()
+    wait(2s)
+    flight.steer(stops[turn % stops.size])
+    for _ in 0..60 { flight.advance() }
+  }
+
+  wait(200ms)
+  (tab, flight)
 }

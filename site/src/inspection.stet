@@ -1,11 +1,24 @@
 // What the player is looking at after splashdown.
 import ./draw/scars { Lens }
+import ./game
+import ./rules/crate { Kind }
 import ./rules/honeycomb { TileId, centers, nearest_tile }
 import ./rules/point { Point }
 import ./steering
 
 pub var tile: TileId = 0
 pub var lens = Lens.scars
+pub var opened = Set<Kind>()
+
+task start_afresh {
+  restart on game.phase
+
+  @tile = 0
+  @lens = :scars
+  @opened = Set()
+}
+
+pub fn open(crate: Kind) { @opened.add(crate) }
 
 pub fn look_through(chosen: Lens) { @lens = chosen }
 

@@ -25,7 +25,9 @@ pub fn place_of(event: PointerEvent) -> Point {
   Point { x: from_middle(event.x / event.width), y: from_middle(event.y / event.height) }
 }
 
-fn from_middle(share: F64) -> Int { ((share - 0.5) * stage_span).to_int_clamped(-99_999, 99_999) }
+fn from_middle(share: F64) -> Int {
+  ((share - 0.5) * stage_span).round().to_int_clamped(-99_999, 99_999)
+}
 
 pub fn grab(event: PointerEvent) {
   if event.button != 0 { return }

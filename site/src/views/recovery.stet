@@ -6,6 +6,7 @@ import ../rules/pipes { pipe_under }
 import ../rules/tile { Tile }
 import ../rules/units { millimeters_text, whole_degrees }
 import ./cargo { CrateMarkers }
+import ./unpacking { Unpacking }
 
 pub view Recovery() {
   <div class="screen recovery">
@@ -26,6 +27,7 @@ pub view Recovery() {
       <CrateMarkers crates={game.flight.cabin.crates} shows_heat={false}/>
     </div>
     <div class="reports"><TileReport/><FlightReport/></div>
+    <Unpacking/>
   </div>
 }
 

@@ -1,5 +1,5 @@
 import test_tabs { BrowserTab, css, wait }
-import ../helpers { color_at, fly_to_the_end, point_at, start_flight }
+import ../helpers { color_at, fly_to_the_end, land_after_circling, point_at, start_flight }
 import ../rules/flight { Flight }
 import ../rules/point { Point }
 
@@ -39,4 +39,32 @@ test "the scarred shield is drawn and measured as the flight left it" {
   tab.click("Peak heat")
   wait(1s)
   expect color_at(tab, whole).r > 150 and color_at(tab, whole).g < 100
+}
+
+test "each crate keeps its secret until it's opened, and is sealed again for the next flight" {
+  set_time_limit(240s)
+  (tab, flight) = land_after_circling()
+  tab.click("Skip")
+  expect not tab.is_visible("A retired robot")
+  tab.double_click("Open the Hardware crate")
+  expect tab.is_visible("A retired robot") and tab.is_visible("It wakes, and asks for a chore.")
+  expect tab.texts(css(".unpacking p")) == ["Open the crates. 5 still sealed."]
+
+  for label in ["Living", "Food", "Medical", "Personal", "Science"] {
+    tab.click("Open the {label} crate")
+  }
+
+  expect tab.is_visible("They'll make a fine potpourri.")
+  fates = tab.texts(css(".fate"))
+  for i, limit in [45, 55, 65, 80, 100, 125] {
+    peak = flight.cabin.crates[i].peak.ceil_div(1000)
+    expect fates[i] == "{if peak > limit { "Lost" } else { "Saved" }}: peak {peak}°, limit {limit}°"
+  }
+
+  expect tab.texts(css(".unpacking p b"))
+    == ["{fates.count(fate => fate.starts_with("Saved"))} of 6 survived."]
+  tab.click("Fly it again")
+  fly_to_the_end(tab)
+  tab.click("Skip")
+  expect tab.texts(css(".unpacking p")) == ["Open the crates. 6 still sealed."]
 }
