@@ -1,4 +1,5 @@
 // Turns drags and arrow keys into an aim for the hot spot.
+import page
 import ./draw/frame { stage_span }
 import ./game
 import ./rules/point { Point }
@@ -20,9 +21,13 @@ pub table arrow(key: Str) -> Point? {
   else         => none
 }
 
-// Where on the shield an event of the stage happened.
+// Where the pointer is on the shield.
 pub fn place_of(event: PointerEvent) -> Point {
-  Point { x: from_middle(event.x / event.width), y: from_middle(event.y / event.height) }
+  stage = page.rect("#stage") else panic("every screen has a stage")
+  Point {
+    x: from_middle((event.client_x - stage.x) / stage.width),
+    y: from_middle((event.client_y - stage.y) / stage.height),
+  }
 }
 
 fn from_middle(share: F64) -> Int {

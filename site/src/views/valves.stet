@@ -22,15 +22,42 @@ pub view ShieldValves() {
 
 pub view ValveButton(pipe: Pipe) {
   live valve = game.flight.plumbing.valve(pipe)
+  var is_held = false
+  var has_slid_off = false
+
+  fn begin_press(event: PointerEvent) {
+    @is_held = true
+    @has_slid_off = false
+
+    // A browser sends no click for a tap while another finger is down.
+    if event.touch and steering.is_dragging { game.press(pipe) }
+  }
+
+  // The fire is often under a valve, so a press that slides off one is taken as a drag of the fire.
+  fn slide(event: PointerEvent) {
+    if pipe == :cabin or steering.is_dragging or not @is_held { return }
+    if not (0.0 <= event.x <= event.width and 0.0 <= event.y <= event.height) {
+      @has_slid_off = true
+    }
+
+    if @has_slid_off { game.steer(steering.place_of(event)) }
+  }
+
+  fn click(event: PointerEvent) {
+    is_by_keyboard = event.click_count == 0
+    if is_by_keyboard or not @has_slid_off { game.press(pipe) }
+  }
 
   <button
     class="plain valve"
     class.stuck={@valve.is_stuck()}
     aria-label={pipe.title()}
     aria-pressed={@valve.is_open}
-    on.click={game.press(pipe)}
-    // A browser sends no click for a tap while another finger is down.
-    on.pointerdown={if event.touch and steering.is_dragging { game.press(pipe) }}
+    on.pointerdown={begin_press(event)}
+    on.pointermove={slide(event)}
+    on.pointerup={@is_held = false}
+    on.pointercancel={@is_held = false}
+    on.click={click(event)}
   >
     {pipe.mark}
   </button>

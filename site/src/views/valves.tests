@@ -1,5 +1,5 @@
 import test_tabs { BrowserTab, css, wait }
-import ../helpers { color_at, start_flight }
+import ../helpers { color_at, is_aimed_at, point_at, start_flight }
 import ../rules/point { Point }
 
 with test_tabs
@@ -38,4 +38,17 @@ test "one finger can turn a valve while another steers" {
   tab.finger_up()
   tab.tap("Branch 5")
   expect tab.texts(css(".valve[aria-pressed=true]")) == ["C", "5"]
+}
+
+test "a drag that starts on a valve moves the fire, and leaves the valve alone" {
+  tab = start_flight()
+  tab.hover("Main B")
+  tab.pointer_down()
+  point_at(tab, Point { x: -3000 })
+  tab.pointer_up()
+  tab.hover("Main B")
+  wait(1s)
+  expect is_aimed_at(tab, Point { x: -3000 }) and tab.attribute("Main B", "aria-pressed") == "false"
+  if each(false, true) { tab.click("Main B") } else { tab.press_in("Main B", "enter") }
+  expect tab.attribute("Main B", "aria-pressed") == "true"
 }
