@@ -1,5 +1,6 @@
 // The state of the game, and the clock that drives it.
 import router
+import storage
 import ./draw/vector { Vector }
 import ./rules/alerts { alerts_of }
 import ./rules/autopilot
@@ -7,6 +8,7 @@ import ./rules/flight { Flight }
 import ./rules/mission { Mission }
 import ./rules/pipes { Pipe }
 import ./rules/point { Point }
+import ./rules/records { Records, landing_of }
 import ./rules/units { ticks_per_second }
 
 // A longer gap between frames is a stall, which shouldn't cost the player any shield.
@@ -33,6 +35,9 @@ var ticks_owed = 0.0
 pub live hot_spot = Vector.at(@flight.hot_spot).mix(Vector.at(@flight.next_hot_spot()), @ticks_owed)
 
 pub var seconds_since_fire = 0.0
+
+live logbook = storage.slot("records", Records {})
+pub live bests = @logbook.value
 
 // It joins the flight when the fire is already worth seeing.
 fn demonstration() -> Flight {
@@ -67,6 +72,12 @@ pub fn pause() {
 
 pub fn resume() {
   if @phase == :paused { @phase = :flying }
+}
+
+fn land() {
+  landing = landing_of(@flight)
+  @logbook.change(it => it.enter(landing))
+  @phase = :descending
 }
 
 pub fn recover() {
@@ -107,7 +118,7 @@ fn pass_time(seconds: F64) {
     }
     :flying => {
       for _ in 0..ticks_in(seconds) { @flight.advance() }
-      if @flight.has_landed() { @phase = :descending }
+      if @flight.has_landed() { land() }
     }
     :descending => {
       @seconds_since_fire += seconds

@@ -54,8 +54,8 @@ const stops = [
   Point { x: -3600 }, Point { x: -1800, y: -3000 }, Point { x: 1800, y: -3000 },
 ]
 
-// Moves the fire every twelve seconds and runs only the chiller, which saves some of the crates. This
-// flies that on the page, and again by the rules alone.
+// Moves the fire every twelve seconds and runs only the chiller, which saves some of the crates.
+// This flies that on the page, and again by the rules alone.
 pub fn land_after_circling() -> (BrowserTab, Flight) {
   tab = start_flight()
   tab.click("6×")

@@ -1,4 +1,5 @@
 // The three ways home, and how fierce the fire is along each.
+import json { Json }
 import ./units { flight_ticks }
 
 pub table Mission | title: Str     | coolant: Size | trouble_count: Size {
@@ -6,6 +7,8 @@ pub table Mission | title: Str     | coolant: Size | trouble_count: Size {
   moon            | "Lunar Skip"   | 3200          | 9
   mars            | "Mars Express" | 3000          | 13
 }
+
+pub Mission is Json
 
 // The fire's strength in percent, at the start and then every 45 seconds.
 table fire_marks(mission: Mission) -> [Int; 13] {

@@ -28,6 +28,7 @@ h1 span {
 .mission { display: flex; flex-direction: column; align-items: start; gap: 4px; text-align: start; cursor: pointer; }
 .mission:hover { border-color: var(--faint); }
 .mission[aria-pressed="true"] { border-color: var(--ember); box-shadow: 0 0 0 1px var(--ember); background: #2a140ee6; }
+.best { margin-top: auto; color: var(--safe); }
 .begin { height: 52px; font-size: 1.15rem; font-weight: 700; }
 
 @media (orientation: portrait) {

@@ -59,5 +59,10 @@ view MissionCard(mission: Mission) {
     <FireProfile mission={mission}/>
     <b>{mission.title}</b>
     <small>{blurb(mission)}</small>
+    if game.bests.best(mission) is some(best) {
+      <small class="best">
+        "Best: {best.saved} of 6, with {best.coolant_left.with_commas()} coolant left"
+      </small>
+    }
   </button>
 }

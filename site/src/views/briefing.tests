@@ -1,4 +1,5 @@
 import test_tabs { css, open_tab, role, wait }
+import ../helpers { land_after_circling }
 
 test "the chosen mission starts fresh, whatever happened during the briefing" with test_tabs {
   (title, coolant) = each(("Milk Run", "3,600"), ("Lunar Skip", "3,200"), ("Mars Express", "3,000"))
@@ -11,4 +12,12 @@ test "the chosen mission starts fresh, whatever happened during the briefing" wi
   expect tab.texts(css("h1")) == [title] and tab.texts(role(:timer)) == ["9:00"]
   expect tab.texts(css(".coolant p")) == ["{coolant} left, 0 spent"]
   expect tab.count(css(".valve[aria-pressed=false]")) == 10
+}
+
+test "a landing is remembered on its mission's card, even after a reload" with test_tabs {
+  set_time_limit(240s)
+  (tab, _) = land_after_circling()
+  tab.reload()
+  expect tab.texts(css(".best")) == ["Best: 4 of 6, with 900 coolant left"]
+  expect tab.has_text(css(".mission", showing: "Milk Run"), "Best")
 }
