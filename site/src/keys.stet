@@ -2,12 +2,15 @@
 import widgets/shortcuts { Command, Listener }
 import ./game
 import ./rules/pipes { Pipe }
+import ./sound
 import ./steering
 
-type Order = turn(Pipe) | pause
+type Order = turn(Pipe) | pause | mute
 
-live commands =
-  Pipe.all.map(valve_command) + [Command { id: Order.pause, label: "Pause", keys: "p" }]
+live commands = Pipe.all.map(valve_command) + [
+  Command { id: Order.pause, label: "Pause", keys: "p" },
+  Command { id: Order.mute, label: "Mute", keys: "m" },
+]
 
 var listener = Listener()
 
@@ -23,5 +26,6 @@ pub fn press(event: KeyEvent) {
   match @listener.press(event, @commands) else return {
     :turn(pipe) => game.press(pipe)
     :pause => game.pause()
+    :mute => sound.toggle()
   }
 }

@@ -2,6 +2,7 @@
 import icons { Icon }
 import ../game
 import ../rules/mission { Mission }
+import ../sound
 import ./cargo { CrateMarkers }
 import ./instruments { FireProfile }
 
@@ -9,6 +10,11 @@ table blurb(mission: Mission) -> Str {
   :orbit => "Down from the station. Start here."
   :moon  => "Two dives, and one breath between."
   :mars  => "The worst comes when you're thinnest."
+}
+
+fn begin() {
+  sound.wake()
+  game.launch()
 }
 
 pub view Briefing() {
@@ -21,7 +27,7 @@ pub view Briefing() {
       <div class="missions" role="group" aria-label="Mission">
         for mission in Mission.all { <MissionCard mission={mission}/> }
       </div>
-      <button class="primary begin" autofocus on.click={game.launch()}>"Begin reentry"</button>
+      <button class="primary begin" autofocus on.click={begin()}>"Begin reentry"</button>
     </div>
   </div>
 }

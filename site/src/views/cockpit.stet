@@ -1,6 +1,7 @@
 // The screen on which the capsule is flown.
 import icons { Icon }
 import ../game
+import ../sound
 import ../steering
 import ./alert_list { AlertList }
 import ./cargo { CargoGauges, CrateMarkers }
@@ -9,7 +10,7 @@ import ./valves { ShieldValves }
 
 pub view Cockpit() {
   <div class="screen cockpit">
-    <header class="panel"><h1>{game.flight.mission.title}</h1><Countdown/><TimeControls/></header>
+    <header class="panel"><h1>{game.flight.mission.title}</h1><Countdown/><Controls/></header>
     <div id="stage">
       <div
         class="grip"
@@ -26,13 +27,21 @@ pub view Cockpit() {
   </div>
 }
 
-view TimeControls() {
+view Controls() {
   <div class="controls">
     <div class="segmented" role="group" aria-label="Speed">
       for pace in [1, 3, 6] {
         <button aria-pressed={game.pace == pace} on.click={game.set_pace(pace)}>"{pace}×"</button>
       }
     </div>
+    <button
+      class="ghost icon"
+      aria-label="Mute"
+      aria-pressed={sound.is_muted}
+      on.click={sound.toggle()}
+    >
+      <Icon name={if sound.is_muted { icons.volume_x } else { icons.volume_2 }}/>
+    </button>
     <button class="ghost icon" aria-label="Pause" on.click={game.pause()}>
       <Icon name={icons.pause}/>
     </button>

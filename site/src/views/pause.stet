@@ -18,9 +18,11 @@ pub view PauseDialog() {
         "Outside the dotted ring, the fire wears fewer tiles but heats the cabin."
       </p>
       <p class="muted">
-        "The arrow keys move the fire, each valve's key is written on it, and "
+        "The arrow keys move the fire, and each valve's key is written on it. "
         <KeyCaps keys="p"/>
-        " pauses."
+        " pauses, and "
+        <KeyCaps keys="m"/>
+        " mutes."
       </p>
       <div class="row">
         <button class="primary" autofocus on.click={game.resume()}>"Resume"</button>

@@ -1,0 +1,66 @@
+// What the game sounds like. These tasks follow its state, so nothing else has to ask for a sound.
+import browser
+import storage
+import ./draw/splashdown { seconds_to_splash }
+import ./game
+import ./inspection
+import ./rules/pipes { Pipe }
+import ./speaker { Speaker }
+
+live setting = storage.slot("muted", false)
+pub live is_muted = @setting.value
+var output: Speaker? = none
+
+// A browser allows sound only after a click or a key press, so this is called from one.
+pub fn wake() {
+  if @output is none and window.supports("AudioContext") { @output = Speaker() }
+}
+
+pub fn toggle() { @setting.set(not @is_muted) }
+
+live rush = match game.phase {
+  _ if @is_muted => 0.0
+  :flying => F64(game.flight.fire()) / 160.0
+  :descending if 0.0 < game.seconds_since_fire - seconds_to_splash < 0.5 => 0.9
+  else => 0.0
+}
+
+task roar {
+  restart on @rush
+
+  if @output is some(output) { output.set_rush(@rush) }
+}
+
+// A sound is played when one of these counts changes.
+data Tally { alarms: Int, open_valves: Int, good_news: Int, bad_news: Int }
+
+live tally = take_tally()
+
+fn take_tally() -> Tally {
+  crates = game.flight.cabin.crates
+  opened = crates.filter(crate => inspection.opened.has(crate.kind))
+  Tally {
+    alarms: game.alerts.count(alert => alert.is_alarm()),
+    open_valves: Pipe.all.count(pipe => game.flight.plumbing.valve(pipe).is_open),
+    good_news: opened.count(crate => not crate.is_lost),
+    bad_news: (crates + opened).count(crate => crate.is_lost),
+  }
+}
+
+task chime {
+  run while not @is_muted and game.phase is :flying | :recovered
+
+  loop {
+    earlier = @tally
+    await until @tally != earlier
+    if @output is some(output) { announce(output, earlier, @tally) }
+  }
+}
+
+fn announce(through: Speaker, earlier: Tally, now: Tally) {
+  if now.alarms > earlier.alarms { through.play([880.0, 660.0, 880.0, 660.0], 0.11) }
+  if now.open_valves > earlier.open_valves { through.play([330.0, 495.0], 0.04) }
+  if now.open_valves < earlier.open_valves { through.play([330.0, 220.0], 0.04) }
+  if now.good_news > earlier.good_news { through.play([523.0, 659.0, 784.0, 1047.0], 0.12) }
+  if now.bad_news > earlier.bad_news { through.play([294.0, 233.0, 147.0], 0.24) }
+}
