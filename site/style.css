@@ -18,7 +18,7 @@
 }
 
 body { background: #05060f; }
-main { position: relative; color: var(--ink); }
+main { position: relative; overflow-x: clip; color: var(--ink); }
 canvas { position: absolute; inset: 0; width: 100%; height: 100%; }
 
 .screen { position: relative; display: grid; gap: 12px; min-height: 100dvh; padding: 14px 20px; }
@@ -47,6 +47,8 @@ small { color: var(--faint); font-size: 0.8rem; }
   letter-spacing: 0.12em;
   text-transform: uppercase;
 }
+
+dialog { background: #0e1020; color: var(--ink); }
 
 .in-danger { --tone: var(--alarm); }
 .lost { --tone: #8f8b99; }

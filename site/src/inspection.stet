@@ -9,6 +9,7 @@ import ./steering
 pub var tile: TileId = 0
 pub var lens = Lens.scars
 pub var opened = Set<Kind>()
+pub live opened_crates = game.flight.cabin.crates.filter(crate => @opened.has(crate.kind))
 
 task start_afresh {
   restart on game.phase

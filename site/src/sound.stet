@@ -38,7 +38,7 @@ live tally = take_tally()
 
 fn take_tally() -> Tally {
   crates = game.flight.cabin.crates
-  opened = crates.filter(crate => inspection.opened.has(crate.kind))
+  opened = inspection.opened_crates
   Tally {
     alarms: game.alerts.count(alert => alert.is_alarm()),
     open_valves: Pipe.all.count(pipe => game.flight.plumbing.valve(pipe).is_open),

@@ -30,7 +30,7 @@ const tile_ramp: Ramp = [
 const coolant_ramp: Ramp = [(0, 0x19c8ff), (280, 0x7fe4ff), (420, 0xffffff), (620, 0xff7ac8)]
 
 const scar_ramp: Ramp = [
-  (0, 0x35302f), (10, 0x4d3a30), (22, 0x8a5630), (32, 0xc4935a), (40, 0xe9d8b4),
+  (0, 0xa39c96), (4, 0x45403f), (10, 0x4d3a30), (22, 0x8a5630), (32, 0xc4935a), (40, 0xe9d8b4),
 ]
 
 pub fn scar_color(thickness: Thickness) -> Color { along(scar_ramp, thickness / millimeter) }

@@ -6,7 +6,7 @@ import ./frame { Frame }
 import ./vector { Vector }
 
 const horizon = 1900.0
-const sun = Vector { x: 4700.0, y: horizon - 260.0 }
+const sun = Vector { x: 3900.0, y: horizon - 260.0 }
 
 const ship = [
   (-520, -110), (-200, -110), (-180, -250), (20, -250), (40, -420), (70, -420), (100, -110),

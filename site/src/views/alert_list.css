@@ -13,7 +13,7 @@ ul {
   scrollbar-width: thin;
 }
 
-li { display: grid; padding-block: 7px; border-color: var(--tone, var(--ember)); line-height: 1.3; }
+li.panel { display: grid; padding-block: 8px; border-color: var(--tone, var(--ember)); line-height: 1.3; }
 li.in-danger { background: rgb(52 8 14 / 90%); }
 b { color: var(--tone, var(--ember)); }
 small { color: var(--ink); }

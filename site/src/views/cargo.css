@@ -30,8 +30,7 @@ li { display: grid; grid-template-columns: auto 1fr; gap: 3px 12px; align-items:
   ul { gap: 7px 12px; margin-top: 6px; }
   li { gap: 1px 7px; font-size: 0.8rem; }
   li .marker { grid-row: span 2; font-size: 14px; }
-  li small { display: none; }
-  .lost b { text-decoration: line-through; }
+  li:not(.lost) small { display: none; }
 }
 
 @media (orientation: portrait) {

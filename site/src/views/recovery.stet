@@ -24,7 +24,7 @@ pub view Recovery() {
       on.pointermove={inspection.point_at(event)}
       on.keydown={inspection.follow_arrow(event)}
     >
-      <CrateMarkers crates={game.flight.cabin.crates} shows_heat={false}/>
+      <CrateMarkers crates={inspection.opened_crates} shows_heat={false}/>
     </div>
     <div class="reports"><TileReport/><FlightReport/></div>
     <Unpacking/>

@@ -49,6 +49,7 @@ test "each crate keeps its secret until it's opened, and is sealed again for the
   tab.double_click("Open the Hardware crate")
   expect tab.is_visible("A retired robot") and tab.is_visible("It wakes, and asks for a chore.")
   expect tab.texts(css(".unpacking p")) == ["Open the crates. 5 still sealed."]
+  expect tab.count(css("#stage .marker")) == 1
 
   for label in ["Living", "Food", "Medical", "Personal", "Science"] {
     tab.click("Open the {label} crate")
@@ -63,6 +64,8 @@ test "each crate keeps its secret until it's opened, and is sealed again for the
 
   expect tab.texts(css(".unpacking p b"))
     == ["{fates.count(fate => fate.starts_with("Saved"))} of 6 survived."]
+  tab.resize(360, 740)
+  expect not tab.overflows_horizontally(css("html"))
   tab.click("Fly it again")
   fly_to_the_end(tab)
   tab.click("Skip")
