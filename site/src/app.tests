@@ -1,11 +1,48 @@
-import test_tabs { wait }
-import ./helpers { is_blazing, start_flight }
+import test_tabs { css, wait }
+import ./helpers { color_at, is_blazing, start_flight }
+import ./rules/flight { Flight }
 import ./rules/point { Point }
 
 test "the middle of the shield starts to glow, and its edge doesn't" with test_tabs {
+  set_time_limit(120s)
   tab = start_flight()
   wait(1s)
   expect not is_blazing(tab, Point {})
   wait(17s)
   expect is_blazing(tab, Point {}) and not is_blazing(tab, Point { x: 4000 })
+}
+
+test "a tile shrinks away from its edge as it chars" with test_tabs {
+  set_time_limit(120s)
+  tab = start_flight()
+  (middle, edge) = (Point { x: 1000, y: -150 }, Point { x: 1000, y: -420 })
+  wait(10s)
+  expect color_at(tab, middle).r - color_at(tab, edge).r < 40
+  wait(32s)
+  expect color_at(tab, middle).r - color_at(tab, edge).r > 80
+}
+
+test "each crate's marker is over the tiles that protect it" with test_tabs {
+  tab = start_flight()
+  (stage, markers) = (tab.bounding_box(css("#stage")), tab.bounding_boxes(css("#stage .marker")))
+  for i, crate in Flight(:orbit, 7).cabin.crates {
+    x = (markers[i].x + markers[i].width / 2.0 - stage.x) / stage.width * 11_400.0 - 5700.0
+    y = (markers[i].y + markers[i].height / 2.0 - stage.y) / stage.width * 11_400.0 - 5700.0
+    expect (x - F64(crate.bay.center().x)).hypot(y - F64(crate.bay.center().y)) < 20.0
+  }
+}
+
+test "on a phone, the shield and every gauge fit without scrolling" with test_tabs {
+  tab = start_flight()
+  (width, height) = each((360, 700), (844, 390))
+  tab.resize(width, height)
+  expect not tab.overflows_horizontally(css(".screen"))
+  expect tab.bounding_box(css("main")).height == F64(height)
+}
+
+test "nothing breaks under random use" with test_tabs {
+  set_time_limit(240s)
+  tab = start_flight()
+  tab.run_random_steps(60)
+  expect tab.count(css("#stage")) == 1
 }
