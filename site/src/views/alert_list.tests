@@ -17,3 +17,12 @@ test "a stuck valve is announced, won't turn, and is freed by knocking" {
   tab.click(valve)
   expect tab.attribute(valve, "aria-pressed") == "true"
 }
+
+test "a crack's alert names the valve that seals it, and goes once that has run" {
+  set_time_limit(120s)
+  tab = start_flight()
+  expect becomes_true(40s, () => tab.is_visible("Crack on Main C"))
+  expect tab.is_visible("To seal it, keep the fire away and open C.")
+  tab.click("Main C")
+  expect becomes_true(4s, () => not tab.is_visible("Crack on Main C"))
+}

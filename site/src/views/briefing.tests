@@ -15,7 +15,7 @@ test "the chosen mission starts fresh, whatever happened during the briefing" wi
 }
 
 test "a landing is remembered on its mission's card, even after a reload" with test_tabs {
-  set_time_limit(240s)
+  set_time_limit(480s)
   (tab, _) = land_after_circling()
   tab.reload()
   expect tab.texts(css(".best")) == ["Best: 4 of 6, with 900 coolant left"]

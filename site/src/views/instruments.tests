@@ -21,6 +21,9 @@ test "the coolant gauge adds up, and foretells when the tank will be dry" {
   wait(4s)
   expect tab.texts(css(".coolant"))
     == ["Coolant 3,420 left, 180 spent 3 pipes running, dry in 3:48"]
+  (full, filled) =
+    (tab.bounding_box(css(".coolant .bar")), tab.bounding_box(css(".coolant .bar div")))
+  expect (100.0 * filled.width / full.width).round() == 95.0
   for key in ["b", "c", "2", "4", "5", "6"] { tab.press(key) }
   wait(23s)
   expect tab.texts(css(".coolant")) == ["Coolant 0 left, 3,600 spent The tank is dry"]

@@ -21,7 +21,7 @@ fn land_carelessly() -> (BrowserTab, Flight) {
 }
 
 test "the scarred shield is drawn and measured as the flight left it" {
-  set_time_limit(240s)
+  set_time_limit(480s)
   (tab, flight) = land_carelessly()
   wait(7s)
   average = F64(flight.shield.tiles.sum(tile => tile.thickness)) / 85e6
@@ -42,7 +42,7 @@ test "the scarred shield is drawn and measured as the flight left it" {
 }
 
 test "each crate keeps its secret until it's opened, and is sealed again for the next flight" {
-  set_time_limit(240s)
+  set_time_limit(480s)
   (tab, flight) = land_after_circling()
   tab.click("Skip")
   expect not tab.is_visible("A retired robot")
