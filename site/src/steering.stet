@@ -72,7 +72,7 @@ task keep_following_arrows {
   }
 }
 
-// Nothing hears of a key or a button that's let go during a pause, or in another window.
+// A key or a button that's let go in another window is never reported. Going there pauses the game.
 task release_everything {
   restart on game.phase
 

@@ -21,7 +21,10 @@ test "an arrow key that's let go during a pause doesn't go on steering" {
   tab = start_flight()
   tab.key_down("down")
   tab.click("Pause")
-  tab.key_up("down")
+
+  // If it's let go in another window, the page is never told.
+  is_reported = each(true, false)
+  if is_reported { tab.key_up("down") }
   tab.click("Resume")
   wait(2s)
   expect is_aimed_at(tab, Point { y: 400 })
