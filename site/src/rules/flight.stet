@@ -6,7 +6,7 @@ import ./honeycomb { tile_count }
 import ./mission { Mission }
 import ./pipes { Pipe }
 import ./plan { Incident, Trouble, schedule_incidents, stow_crates }
-import ./plumbing { Plumbing, is_cut_off }
+import ./plumbing { Plumbing, has_same_setting, is_cut_off, obeys_press }
 import ./point { Point }
 import ./shield { Shield, is_no_thicker }
 import ./units { Temperature, flight_ticks }
@@ -42,6 +42,7 @@ pub type Flight {
 pub fn Flight.new(mission: Mission, seed: Int) -> Flight {
   claim result.plumbing.tank.left == result.plumbing.tank.capacity == mission.coolant
   claim every crate in result.cabin.crates { not crate.is_lost }
+  claim every pipe: Pipe { not result.plumbing.valve(pipe).is_open }
 
   var rng = random.new(seed)
   crates = stow_crates(edit rng)
@@ -72,6 +73,7 @@ pub fn Flight.steer(edit self, aim: Point) {
 pub fn Flight.press(edit self, pipe: Pipe) {
   claim identical(self, Flight { ..old self, plumbing: @plumbing })
   claim @plumbing.tank == old @plumbing.tank
+  claim obeys_press(@plumbing, old @plumbing, pipe)
 
   @plumbing.press(pipe)
 }
@@ -88,6 +90,9 @@ pub fn Flight.advance(edit self) {
   // Cargo is lost only when its own temperature passes its shown limit.
   claim @cabin.crates.size == old @cabin.crates.size
   claim every i, crate in @cabin.crates { is_fairly_judged(crate, old @cabin.crates[i]) }
+
+  // Only a press opens or shuts a valve.
+  claim has_same_setting(@plumbing, old @plumbing)
 
   // A closed pipe cools nothing beyond it: those tiles end up just as the fire alone leaves them.
   claim old @has_landed() or every pipe: Pipe {

@@ -14,15 +14,29 @@ pub type Plumbing { pub readonly tank: Tank, valves: List<Valve> }
   where valves.size == Pipe.all.size
 
 pub fn Plumbing.new(coolant: Size) -> Plumbing {
+  claim every pipe: Pipe { not result.valve(pipe).is_open }
+
   Plumbing { tank: Tank(coolant), valves: List.filled(Pipe.all.size, Valve {}) }
 }
 
 pub fn Plumbing.valve(self, pipe: Pipe) -> Valve { @valves[Int(pipe)] }
 
+// Every valve that was open still is, and so is every one that was shut.
+pub spec fn has_same_setting(now: Plumbing, earlier: Plumbing) -> Bool {
+  every pipe: Pipe { now.valve(pipe).is_open == earlier.valve(pipe).is_open }
+}
+
+// The pressed valve has turned unless it was stuck, and no other has changed.
+pub spec fn obeys_press(now: Plumbing, earlier: Plumbing, pressed: Pipe) -> Bool {
+  has_turned = now.valve(pressed).is_open != earlier.valve(pressed).is_open
+  has_turned == (earlier.valve(pressed).stuck_for == 0)
+    and every other: Pipe { other == pressed or now.valve(other) == earlier.valve(other) }
+}
+
 // Turns a valve. If it's stuck, this is a knock, which frees it sooner.
 pub fn Plumbing.press(edit self, pipe: Pipe) {
   claim @tank == old @tank
-  claim (@valve(pipe).is_open == old @valve(pipe).is_open) == old @valve(pipe).is_stuck()
+  claim obeys_press(self, old self, pipe)
 
   edit valve = @valves[Int(pipe)]
   if valve.is_stuck() {
@@ -33,10 +47,16 @@ pub fn Plumbing.press(edit self, pipe: Pipe) {
 }
 
 // Sticks a valve as it stands, whether that's open or shut.
-pub fn Plumbing.jam(edit self, pipe: Pipe) { @valves[Int(pipe)].stuck_for = ticks_stuck }
+pub fn Plumbing.jam(edit self, pipe: Pipe) {
+  claim has_same_setting(self, old self) and @tank == old @tank
+
+  @valves[Int(pipe)].stuck_for = ticks_stuck
+}
 
 // The shaking of the capsule works stuck valves loose, a tick at a time.
 pub fn Plumbing.shake(edit self) {
+  claim has_same_setting(self, old self) and @tank == old @tank
+
   for edit valve in @valves { valve.stuck_for = max(valve.stuck_for - 1, 0) }
 }
 
