@@ -6,7 +6,7 @@ import ./honeycomb { tile_count }
 import ./mission { Mission }
 import ./pipes { Pipe }
 import ./plan { Incident, Trouble, schedule_incidents, stow_crates }
-import ./plumbing { Plumbing, has_same_setting, is_cut_off, obeys_press }
+import ./plumbing { Plumbing, has_same_setting, is_cut_off, is_fairly_served, obeys_press }
 import ./point { Point }
 import ./shield { Shield, is_no_thicker }
 import ./units { Temperature, flight_ticks }
@@ -38,6 +38,8 @@ pub type Flight {
   pub readonly coolant_at: List<Temperature?> = List.filled(tile_count, none),
   incidents: List<Incident>,
 }
+  // Coolant spent plus coolant left always equals what the mission starts with.
+  claim @plumbing.tank.spent + @plumbing.tank.left == @mission.coolant
 
 pub fn Flight.new(mission: Mission, seed: Int) -> Flight {
   claim result.plumbing.tank.left == result.plumbing.tank.capacity == mission.coolant
@@ -87,6 +89,13 @@ pub fn Flight.advance(edit self) {
   claim @plumbing.tank.spent + @plumbing.tank.left == old @plumbing.tank.capacity
   claim @plumbing.tank.left <= old @plumbing.tank.left
 
+  // A tick costs one unit for each pipe that ran, and so nothing while every path is shut.
+  claim old @has_landed() or is_fairly_served(@running, @plumbing)
+  claim old @has_landed() or @plumbing.tank.left == old @plumbing.tank.left - @running.size
+  claim if every pipe: Pipe { is_cut_off(old @plumbing, pipe) } {
+    @plumbing.tank == old @plumbing.tank
+  }
+
   // Cargo is lost only when its own temperature passes its shown limit.
   claim @cabin.crates.size == old @cabin.crates.size
   claim every i, crate in @cabin.crates { is_fairly_judged(crate, old @cabin.crates[i]) }
@@ -102,6 +111,10 @@ pub fn Flight.advance(edit self) {
       }
     }
   }
+
+  // The clock runs until the landing, and after that nothing changes.
+  claim if old @has_landed() { identical(self, old self) } else { @tick == old @tick + 1 }
+  claim @mission == old @mission
 
   if @has_landed() { return }
   @shield = @scorched_shield()

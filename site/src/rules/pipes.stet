@@ -24,6 +24,13 @@ pub table feeder(pipe: Pipe) -> Pipe? {
   else                   => none
 }
 
+// No pipe is listed twice, and a branch only after its main.
+pub spec fn is_in_flow_order(pipes: [Pipe]) -> Bool {
+  every at, pipe in pipes {
+    not pipes[..at].has(pipe) and if feeder(pipe) is some(main) { pipes[..at].has(main) }
+  }
+}
+
 pub fn Pipe.title(self) -> Text {
   if self == :cabin { return "Cabin chiller" }
   if feeder(self) is none { "Main {@mark}" } else { "Branch {@mark}" }

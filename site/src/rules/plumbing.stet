@@ -1,5 +1,5 @@
 // The valves, and which pipes get coolant from the tank.
-import ./pipes { Pipe, feeder }
+import ./pipes { Pipe, feeder, is_in_flow_order }
 import ./tank { Tank }
 import ./units { ticks_per_second }
 
@@ -66,14 +66,19 @@ pub spec fn is_cut_off(plumbing: Plumbing, pipe: Pipe) -> Bool {
     or (feeder(pipe) is some(main) and not plumbing.valve(main).is_open)
 }
 
+// These pipes are the ones with an open path, each of them once. One may be left out only if the
+// tank ends up dry.
+pub spec fn is_fairly_served(running: [Pipe], plumbing: Plumbing) -> Bool {
+  (every pipe in running { not is_cut_off(plumbing, pipe) })
+    and (plumbing.tank.left == 0
+      or every pipe: Pipe { running.has(pipe) or is_cut_off(plumbing, pipe) })
+    and is_in_flow_order(running)
+}
+
 // Spends one unit on each pipe that coolant can reach, and returns those pipes. If the tank runs
 // dry partway, a main is served before its branches.
 pub fn Plumbing.pump(edit self) -> List<Pipe> {
-  claim every pipe in result { not is_cut_off(old self, pipe) }
-  claim if @tank.left > 0 {
-    every pipe: Pipe { result.has(pipe) or is_cut_off(old self, pipe) }
-  }
-
+  claim is_fairly_served(result, self)
   claim @tank.spent == old @tank.spent + result.size
   claim @tank.capacity == old @tank.capacity and @valves == old @valves
 
