@@ -30,12 +30,27 @@ pub fn Cabin.saved_count(self) -> Int { @crates.count(crate => not crate.is_lost
 
 pub fn Cabin.short_circuit(edit self) { @shorted_for = ticks_of_short_circuit }
 
-pub fn Cabin.chill(edit self) { @air -= (@air - tank_temperature) / chiller_lag }
+pub spec fn is_just_as_warm(cabin: Cabin, other: Cabin) -> Bool {
+  cabin.air == other.air and cabin.crates == other.crates
+}
+
+// The air after a tick with no heat and no chiller, in which it drifts toward room temperature.
+pub spec fn air_left_alone(cabin: Cabin) -> Temperature {
+  cabin.air + (room_temperature - cabin.air) / air_lag
+}
+
+pub fn Cabin.chill(edit self) {
+  claim identical(self, Cabin { ..old self, air: @air })
+  claim if old @air >= tank_temperature + degree { tank_temperature < @air < old @air }
+
+  @air -= (@air - tank_temperature) / chiller_lag
+}
 
 // One tick of warming. `spill` is the heat from flames that have got past the shield.
 pub fn Cabin.warm(edit self, shield: Shield, spill: Temperature) {
   claim @crates.size == old @crates.size
   claim every i, crate in @crates { is_fairly_judged(crate, old @crates[i]) }
+  claim @air >= air_left_alone(old self) + spill
 
   @air += spill + (room_temperature + shield.average_leak() / air_insulation - @air) / air_lag
   if @shorted_for > 0 {

@@ -1,6 +1,6 @@
 // A whole reentry. A page can change one only by `steer`, `press` and `advance`.
 import random
-import ./cabin { Cabin }
+import ./cabin { Cabin, air_left_alone, is_just_as_warm }
 import ./crate { is_fairly_judged }
 import ./honeycomb { tile_count }
 import ./mission { Mission }
@@ -112,12 +112,19 @@ pub fn Flight.advance(edit self) {
     }
   }
 
+  // The chiller cools the cabin only while it runs. Otherwise the air and the crates end up just as
+  // the shield's heat leaves them, and the air cools no faster than it would with no fire at all.
+  claim old @has_landed() or is_just_as_warm(@cabin, (old self).expected_cabin(@running))
+  claim if is_cut_off(old @plumbing, :cabin) or old @plumbing.tank.left == 0 {
+    old @has_landed() or @cabin.air >= air_left_alone(old @cabin)
+  }
+
   // The clock runs until the landing, and after that nothing changes.
   claim if old @has_landed() { identical(self, old self) } else { @tick == old @tick + 1 }
   claim @mission == old @mission
 
   if @has_landed() { return }
-  @shield = @scorched_shield()
+  @shield.burn(@hot_spot, @fire() * heat_per_percent)
   @circulate_coolant()
   @cabin.warm(@shield, @spill())
   @hot_spot = @next_hot_spot()
@@ -126,11 +133,21 @@ pub fn Flight.advance(edit self) {
   if @trouble_due() is some(trouble) { @suffer(trouble) }
 }
 
-// The shield after one more tick of fire, with no coolant.
+// The shield after one more tick of fire, with no coolant. Only claims call this function and the
+// next, so that a slip in the tick can't change what it's judged by.
 fn Flight.scorched_shield(self) -> Shield {
   var shield = @shield
   shield.burn(@hot_spot, @fire() * heat_per_percent)
   shield
+}
+
+// The cabin after one more tick, behind a shield that these pipes have cooled.
+fn Flight.expected_cabin(self, running: [Pipe]) -> Cabin {
+  var shield = @scorched_shield(), cabin = @cabin
+  _ = shield.cool(running)
+  if running.has(:cabin) { cabin.chill() }
+  cabin.warm(shield, Flight { ..self, shield }.spill())
+  cabin
 }
 
 fn Flight.circulate_coolant(edit self) {
