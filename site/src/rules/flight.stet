@@ -4,11 +4,11 @@ import ./cabin { Cabin, air_left_alone, is_just_as_warm }
 import ./crate { is_fairly_judged }
 import ./honeycomb { tile_count }
 import ./mission { Mission }
-import ./pipes { Pipe }
+import ./pipes { Pipe, is_in_flow_order }
 import ./plan { Incident, Trouble, schedule_incidents, stow_crates }
 import ./plumbing { Plumbing, has_same_setting, is_cut_off, is_fairly_served, obeys_press }
 import ./point { Point }
-import ./shield { Shield, is_no_thicker }
+import ./shield { Shield, is_cooled_in_turn, is_no_thicker }
 import ./units { Temperature, flight_ticks }
 
 // The hot spot can go as far as `farthest_roll`, but past `safe_roll` its flames reach the cabin.
@@ -112,6 +112,13 @@ pub fn Flight.advance(edit self) {
     }
   }
 
+  // A running pipe cools each of its tiles, with coolant that the tiles upstream have warmed.
+  claim old @has_landed() or every pipe in @running {
+    every id in pipe.first..pipe.end {
+      is_cooled_in_turn(@shield, (old self).scorched_shield(), @coolant_at, pipe, id)
+    }
+  }
+
   // The chiller cools the cabin only while it runs. Otherwise the air and the crates end up just as
   // the shield's heat leaves them, and the air cools no faster than it would with no fire at all.
   claim old @has_landed() or is_just_as_warm(@cabin, (old self).expected_cabin(@running))
@@ -143,6 +150,8 @@ fn Flight.scorched_shield(self) -> Shield {
 
 // The cabin after one more tick, behind a shield that these pipes have cooled.
 fn Flight.expected_cabin(self, running: [Pipe]) -> Cabin {
+  proved require is_in_flow_order(running)
+
   var shield = @scorched_shield(), cabin = @cabin
   _ = shield.cool(running)
   if running.has(:cabin) { cabin.chill() }

@@ -24,6 +24,12 @@ pub table feeder(pipe: Pipe) -> Pipe? {
   else                   => none
 }
 
+// The tile that coolant has just left when it reaches this one, or none if it comes from the tank.
+pub spec fn tile_upstream(pipe: Pipe, tile: Int) -> Int? {
+  if tile > pipe.first { return tile - 1 }
+  if feeder(pipe) is some(main) { main.end - 1 } else { none }
+}
+
 // No pipe is listed twice, and a branch only after its main.
 pub spec fn is_in_flow_order(pipes: [Pipe]) -> Bool {
   every at, pipe in pipes {

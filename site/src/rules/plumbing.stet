@@ -79,6 +79,7 @@ pub spec fn is_fairly_served(running: [Pipe], plumbing: Plumbing) -> Bool {
 // dry partway, a main is served before its branches.
 pub fn Plumbing.pump(edit self) -> List<Pipe> {
   claim is_fairly_served(result, self)
+  claim if every pipe: Pipe { is_cut_off(old self, pipe) } { result.is_empty() }
   claim @tank.spent == old @tank.spent + result.size
   claim @tank.capacity == old @tank.capacity and @valves == old @valves
 

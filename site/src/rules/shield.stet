@@ -1,8 +1,8 @@
 // The whole disk of tiles, and how the fire heats it and the coolant cools it.
 import ./honeycomb { Bay, TileId, centers, neighbors, tile_count }
-import ./pipes { Pipe, feeder }
+import ./pipes { Pipe, feeder, is_in_flow_order, tile_upstream }
 import ./point { Point }
-import ./tile { Tile }
+import ./tile { Tile, coolant_after_meeting, tile_after_meeting }
 import ./units { Temperature, degree }
 
 pub const hot_spot_radius = 2600
@@ -40,9 +40,34 @@ fn exposure(place: Point, hot_spot: Point) -> Int {
   20 + 80 * nearness * nearness / 10_000
 }
 
-// Runs coolant through these pipes for a tick, where a main has to be listed before its branches.
-// For each tile, it returns how warm the coolant was when it got there, if any did.
+// How warm the coolant is as it leaves a tile, if any reached it.
+spec fn outflow(earlier: Shield, arrivals: [Temperature?], id: Int) -> Temperature? {
+  coolant_after_meeting(earlier.tiles[id].temperature, try arrivals[id])
+}
+
+// The tile was cooled by the very coolant that left the tile upstream, or else the tank.
+pub spec fn is_cooled_in_turn(
+  now: Shield,
+  earlier: Shield,
+  arrivals: [Temperature?],
+  pipe: Pipe,
+  id: Int,
+) -> Bool {
+  coolant = arrivals[id] else return false
+  inflow = if tile_upstream(pipe, id) is some(upstream) {
+    outflow(earlier, arrivals, upstream)
+  } else {
+    some(tank_temperature)
+  }
+
+  inflow == coolant
+    and now.tiles[id].temperature == tile_after_meeting(earlier.tiles[id].temperature, coolant)
+}
+
+// Runs coolant through these pipes for a tick. For each tile, it returns how warm the coolant was
+// when it got there, if any did.
 pub fn Shield.cool(edit self, running: [Pipe]) -> List<Temperature?> {
+  proved require is_in_flow_order(running)
   claim is_no_thicker(self, old self)
   claim result.size == tile_count
   claim every id in 0..tile_count {
@@ -50,11 +75,47 @@ pub fn Shield.cool(edit self, running: [Pipe]) -> List<Temperature?> {
       or (@tiles[id] == old @tiles[id] and result[id] is none)
   }
 
+  claim every pipe in running {
+    every id in pipe.first..pipe.end { is_cooled_in_turn(self, old self, result, pipe, id) }
+  }
+
   var arrivals = List<Temperature?>.filled(tile_count, none)
   var outlets = List.filled(Pipe.all.size, tank_temperature)
-  for pipe in running {
+  for at, pipe in running {
+    invariant arrivals.size == tile_count and outlets.size == Pipe.all.size
+    invariant every id in 0..tile_count {
+      (any done in running[..at] { done.first <= id < done.end })
+        or (@tiles[id] == old @tiles[id] and arrivals[id] is none)
+    }
+
+    invariant every done in running[..at] {
+      every id in done.first..done.end { is_cooled_in_turn(self, old self, arrivals, done, id) }
+    }
+
+    invariant every done in running[..at] {
+      done == :cabin or outflow(old self, arrivals, done.end - 1) == outlets[Int(done)]
+    }
+
+    prove every id in pipe.first..pipe.end { @tiles[id] == old @tiles[id] }
+    spec (tiles_before, arrivals_before) = (@tiles, arrivals)
     var coolant = if feeder(pipe) is some(main) { outlets[Int(main)] } else { tank_temperature }
     for id in pipe.first..pipe.end {
+      invariant arrivals.size == tile_count
+      invariant every other in 0..tile_count {
+        pipe.first <= other < id
+          or (@tiles[other] == tiles_before[other] and arrivals[other] == arrivals_before[other])
+      }
+
+      invariant every done in pipe.first..id {
+        is_cooled_in_turn(self, old self, arrivals, pipe, done)
+      }
+
+      invariant if tile_upstream(pipe, id) is some(upstream) {
+        outflow(old self, arrivals, upstream) == coolant
+      } else {
+        coolant == tank_temperature
+      }
+
       arrivals[id] = coolant
       coolant = @tiles[id].cool(coolant)
     }

@@ -47,10 +47,21 @@ pub fn Tile.burn(edit self, heat: Temperature) {
   @peak = max(@peak, @temperature)
 }
 
+// When coolant passes under a tile, each moves part of the way to the other's temperature.
+pub spec fn tile_after_meeting(tile: Temperature, coolant: Temperature) -> Temperature {
+  tile - (tile - coolant) / cooling_lag
+}
+
+pub spec fn coolant_after_meeting(tile: Temperature, coolant: Temperature) -> Temperature {
+  coolant + (tile - coolant) / coolant_lag
+}
+
 // Passes coolant under the tile, and returns its temperature as it leaves. The coolant also plugs a
 // crack, as long as the tile isn't charring.
 pub fn Tile.cool(edit self, coolant: Temperature) -> Temperature {
   claim @thickness == old @thickness
+  claim @temperature == tile_after_meeting(old @temperature, coolant)
+  claim result == coolant_after_meeting(old @temperature, coolant)
 
   // Heat flows only from the hotter to the colder, and they never trade places.
   claim if old @temperature >= coolant { coolant <= result <= @temperature <= old @temperature }
