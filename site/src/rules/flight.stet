@@ -9,6 +9,7 @@ import ./plan { Incident, Trouble, schedule_incidents, stow_crates }
 import ./plumbing { Plumbing, has_same_setting, is_cut_off, is_fairly_served, obeys_press }
 import ./point { Point }
 import ./shield { Shield, is_cooled_in_turn, is_no_thicker }
+import ./tile { is_uncooled }
 import ./units { Temperature, flight_ticks }
 
 // The hot spot can go as far as `farthest_roll`, but past `safe_roll` its flames reach the cabin.
@@ -110,6 +111,14 @@ pub fn Flight.advance(edit self) {
         @shield.tiles[id].temperature == (old self).scorched_shield().tiles[id].temperature
       }
     }
+  }
+
+  // Nor does an open one once the tank is dry. Where no pipe ran, no coolant shows
+  // and no crack seals.
+  claim old @has_landed() or every id in 0..tile_count {
+    (any pipe in @running { pipe.first <= id < pipe.end })
+      or (@coolant_at[id] is none
+        and is_uncooled(@shield.tiles[id], (old self).scorched_shield().tiles[id]))
   }
 
   // A running pipe cools each of its tiles, with coolant that the tiles upstream have warmed.

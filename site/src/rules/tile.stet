@@ -24,6 +24,8 @@ pub type Tile {
   pub readonly peak: Temperature = resting_temperature,
   pub readonly condition: Condition = :sound,
 }
+  // The peak that's shown on deck is never less than the tile has been.
+  claim @temperature <= @peak
 
 pub fn Tile.new() -> Tile { Tile {} }
 
@@ -36,15 +38,16 @@ pub fn Tile.is_cracked(self) -> Bool { @condition is :cracked(_) and not @is_bur
 pub fn Tile.burn(edit self, heat: Temperature) {
   claim @thickness <= old @thickness
 
-  @temperature += heat - (@temperature - resting_temperature) / radiation_lag
-  excess = @temperature - charring_point
+  var temperature = @temperature + heat - (@temperature - resting_temperature) / radiation_lag
+  excess = temperature - charring_point
   if excess > 0 and not @is_burned_through() {
     wear = excess / heat_per_nanometer * (if @is_cracked() { 3 } else { 1 })
     @thickness -= min(wear, @thickness)
-    @temperature -= excess / charring_lag
+    temperature -= excess / charring_lag
   }
 
-  @peak = max(@peak, @temperature)
+  @temperature = temperature
+  @peak = max(@peak, temperature)
 }
 
 // When coolant passes under a tile, each moves part of the way to the other's temperature.
@@ -72,11 +75,19 @@ pub fn Tile.cool(edit self, coolant: Temperature) -> Temperature {
 
   gap = @temperature - coolant
   @temperature -= gap / cooling_lag
+  @peak = max(@peak, @temperature)
   if @condition is :cracked(ticks_left) and @temperature < charring_point {
     @condition = if ticks_left > 1 { :cracked(ticks_left - 1) } else { :sealed }
   }
 
   coolant + gap / coolant_lag
+}
+
+// The tile is just as the fire left it, unless it has newly cracked.
+pub spec fn is_uncooled(tile: Tile, scorched: Tile) -> Bool {
+  tile.temperature == scorched.temperature
+    and tile.thickness == scorched.thickness
+    and (tile.condition == scorched.condition or tile.condition == :cracked(ticks_to_seal))
 }
 
 pub fn Tile.crack(edit self) {

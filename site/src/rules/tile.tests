@@ -24,7 +24,7 @@ test "a tile that's left in the fire burns through, and stays gone when it cools
 }
 
 test "six seconds of coolant seal a crack, but not while the tile is charring" {
-  var tile = Tile { temperature: 1500 * degree }
+  var tile = Tile { temperature: 1500 * degree, peak: 1500 * degree }
   tile.crack()
   for _ in 0..100 { _ = tile.cool(1500 * degree) }
   tile.temperature = 500 * degree
@@ -35,9 +35,17 @@ test "six seconds of coolant seal a crack, but not while the tile is charring" {
 }
 
 test "thin and cracked tiles leak more" {
-  hot = Tile { temperature: 1015 * degree }
+  hot = Tile { temperature: 1015 * degree, peak: 1015 * degree }
   expect hot.leak() == 20 * degree
   expect Tile { ..hot, thickness: 20 * millimeter }.leak() == 140 * degree
   expect Tile { ..hot, condition: :cracked(1) }.leak() == 250 * degree
   expect Tile { ..hot, thickness: 0 }.leak() == 1000 * degree
+}
+
+test "heat from hot coolant counts toward a tile's peak" {
+  var tile = Tile()
+  _ = tile.cool(515 * degree)
+  expect tile.temperature == 35 * degree and tile.peak == 35 * degree
+  _ = tile.cool(10 * degree)
+  expect tile.temperature == 34 * degree and tile.peak == 35 * degree
 }
