@@ -38,15 +38,17 @@ pub fn Crate.new(kind: Kind, bay: Bay) -> Crate {
 }
 
 // A crate is lost if it already was, or if its own gauge now reads more than its limit, and for no
-// other reason.
+// other reason. It keeps its label and its bay, and its peak is the most that it has really been.
 pub spec fn is_fairly_judged(now: Crate, earlier: Crate) -> Bool {
   now.kind == earlier.kind
+    and now.bay == earlier.bay
+    and now.peak == max(earlier.peak, now.temperature)
     and now.is_lost == (earlier.is_lost or whole_degrees(now.temperature) > now.kind.limit)
 }
 
 pub fn Crate.soak(edit self, surroundings: Temperature) {
   claim is_fairly_judged(self, old self)
-  claim @peak == max(old @peak, @temperature)
+  claim min(old @temperature, surroundings) <= @temperature <= max(old @temperature, surroundings)
 
   @temperature += (surroundings - @temperature) / insulation_lag
   @peak = max(@peak, @temperature)

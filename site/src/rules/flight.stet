@@ -1,7 +1,7 @@
 // A whole reentry. A page can change one only by `steer`, `press` and `advance`.
 import random
 import ./cabin { Cabin, air_left_alone, is_just_as_warm }
-import ./crate { is_fairly_judged }
+import ./crate { Kind, is_fairly_judged }
 import ./honeycomb { tile_count }
 import ./mission { Mission }
 import ./pipes { Pipe, is_in_flow_order }
@@ -41,6 +41,9 @@ pub type Flight {
 }
   // Coolant spent plus coolant left always equals what the mission starts with.
   claim @plumbing.tank.spent + @plumbing.tank.left == @mission.coolant
+  // No crate goes missing: there's always one of each kind.
+  claim @cabin.crates.size == Kind.all.size
+  claim every i, crate in @cabin.crates { Int(crate.kind) == i }
 
 pub fn Flight.new(mission: Mission, seed: Int) -> Flight {
   claim result.plumbing.tank.left == result.plumbing.tank.capacity == mission.coolant
