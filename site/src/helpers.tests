@@ -3,8 +3,8 @@ import ./rules/flight { Flight }
 import ./rules/point { Point }
 
 // Frames are few, so that a long wait is quick.
-pub fn start_flight() -> BrowserTab {
-  tab = open_tab("/?flight=7")
+pub fn start_flight(number: Int = 7) -> BrowserTab {
+  tab = open_tab("/?flight={number}")
   tab.set_frame_rate(5)
   wait(400ms)
   tab.click("Begin reentry")
@@ -56,13 +56,13 @@ const stops = [
 
 // Moves the fire every twelve seconds and runs only the chiller, which saves some of the crates.
 // This flies that on the page, and again by the rules alone.
-pub fn land_after_circling() -> (BrowserTab, Flight) {
-  tab = start_flight()
+pub fn land_after_circling(number: Int = 7) -> (BrowserTab, Flight) {
+  tab = start_flight(number: number)
   tab.click("6×")
 
   // The stage is then 380 pixels wide, so that each stop falls on a whole pixel.
   tab.resize(900, 520)
-  var flight = Flight(:orbit, 7)
+  var flight = Flight(:orbit, number)
   tab.press("0")
   flight.press(:cabin)
   for turn in 0..45 {

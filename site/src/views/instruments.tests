@@ -1,6 +1,7 @@
-import test_tabs { css, role, wait }
-import ../helpers { start_flight }
+import test_tabs { BrowserTab, css, role, wait }
+import ../helpers { point_at, start_flight }
 import ../rules/flight { Flight }
+import ../rules/point { Point }
 import ../rules/units { whole_degrees }
 
 with test_tabs
@@ -42,4 +43,33 @@ test "each gauge shows its own crate's temperature and limit" {
   notes = tab.texts(css(".cargo small"))
   expect notes[0] == "Lost. It reached {whole_degrees(crates[0].peak)}°"
   expect crates[2].bay.pipe == :branch_5 and notes[2] == "Cooled by C + 5"
+}
+
+fn living_gauge(tab: BrowserTab) -> List<Text> {
+  tab.texts(css(".cargo li:first-child :is(.reading, small)"))
+}
+
+test "a crate is safe while its gauge reads its limit, lost a tick later, and stays lost" {
+  set_time_limit(240s)
+  tab = start_flight()
+
+  // After 594 ticks, the Living crate is at 44.829 degrees.
+  wait(39_600ms)
+  expect living_gauge(tab) == ["45/45°", "Cooled by C"]
+  expect tab.count(css(".lost")) == 0 and tab.texts(css(".cargo .in-danger b")) == ["Living"]
+
+  // One more takes it to 45.017.
+  tab.click("1×")
+  wait(200ms)
+  expect living_gauge(tab) == ["46/45°", "Lost. It reached 46°"]
+  expect tab.texts(css(".cargo .lost b")) == ["Living"] and tab.count(css("#stage .lost")) == 1
+
+  // It peaks at 46.359 and is cooled to 28.201, but that's too late.
+  for key in ["c", "0"] { tab.press(key) }
+  point_at(tab, Point { x: -1800, y: 3000 })
+  tab.pointer_down()
+  tab.pointer_up()
+  tab.click("6×")
+  wait(6s)
+  expect living_gauge(tab) == ["29/45°", "Lost. It reached 47°"]
 }

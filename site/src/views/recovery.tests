@@ -2,6 +2,7 @@ import test_tabs { BrowserTab, css, wait }
 import ../helpers { color_at, fly_to_the_end, land_after_circling, point_at, start_flight }
 import ../rules/flight { Flight }
 import ../rules/point { Point }
+import ./contents { contents_of }
 
 with test_tabs
 
@@ -70,4 +71,21 @@ test "each crate keeps its secret until it's opened, and is sealed again for the
   fly_to_the_end(tab)
   tab.click("Skip")
   expect tab.texts(css(".unpacking p")) == ["Open the crates. 6 still sealed."]
+}
+
+test "a crate whose peak reads just its limit is saved, and one a hair past it is lost" {
+  set_time_limit(480s)
+
+  // This flight was found by trying numbers until the Food and Personal crates peaked like this.
+  (tab, flight) = land_after_circling(number: 449)
+  expect flight.cabin.crates[1].peak == 54_697 and flight.cabin.crates[3].peak == 80_018
+  tab.click("Skip")
+  for label in ["Food", "Personal"] { tab.click("Open the {label} crate") }
+  expect tab.texts(css(".fate")) == ["Saved: peak 55°, limit 55°", "Lost: peak 81°, limit 80°"]
+  expect tab.texts(css(".lost .fate")) == ["Lost: peak 81°, limit 80°"]
+  expect tab.texts(css(".story"))
+    == [contents_of(:orbit, :food).if_saved, contents_of(:orbit, :personal).if_lost]
+
+  for label in ["Living", "Medical", "Science", "Hardware"] { tab.click("Open the {label} crate") }
+  expect tab.texts(css(".unpacking p b")) == ["4 of 6 survived."]
 }
