@@ -1,4 +1,5 @@
-// These keep the game worth playing: care is rewarded, and no one trick wins.
+// These keep the game worth playing: care is rewarded, and none of these tricks wins, except for
+// circling on the first mission.
 import ./mission { Mission }
 
 // How many crates a way of flying saves, on each of eight flights.
@@ -30,6 +31,36 @@ test "neither rolling nor coolant is enough alone" {
   })
 
   expect not saved.has(6)
+}
+
+// Goes steadily round the hub, and heeds no alert.
+fn circle(edit flight: Flight, radius: F64, ticks_per_radian: Int, is_chilled: Bool = true) {
+  if flight.tick == 0 and is_chilled { flight.press(:cabin) }
+  angle = F64(flight.tick) / F64(ticks_per_radian)
+  flight.steer(Point {
+    x: (radius * angle.cos()).to_int() else panic("it's on the shield"),
+    y: (radius * angle.sin()).to_int() else panic("it's on the shield"),
+  })
+
+  flight.advance()
+}
+
+test "circling with the chiller on never saves everything on the harder missions" {
+  set_time_limit(240s)
+  (radius, ticks_per_radian) = (F64(3400 + 200 * each(0..8)), each(22, 26, -26, 40))
+  saved = results(
+    each(Mission.moon, :mars),
+    (edit flight) => circle(edit flight, radius, ticks_per_radian),
+  )
+  expect not saved.has(6)
+}
+
+test "on the first mission, circling can save everything, but not far out or without the chiller" {
+  set_time_limit(120s)
+  (radius, is_chilled, wins) =
+    each((3800.0, true, 7), (3800.0, false, 0), (4400.0, true, 0), (4800.0, true, 0))
+  saved = results(:orbit, (edit flight) => circle(edit flight, radius, 26, is_chilled: is_chilled))
+  expect saved.count(count => count == 6) == wins
 }
 
 test "opening every valve empties the tank within a minute and a half" {

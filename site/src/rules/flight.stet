@@ -17,7 +17,9 @@ pub const farthest_roll = 4800
 pub const safe_roll = 3800
 const roll_per_tick = 190
 
-// A hole lets in as much flame as rolling this far past `safe_roll`.
+// The flame that's let in by each unit past `safe_roll`, and by each hole. If the first were any
+// less, circling outside the ring with the chiller on could win a harder mission by itself.
+const spill_per_overhang = 3
 const spill_per_hole = 200
 
 // What each percent of the fire gives to the hottest tile, every tick.
@@ -67,7 +69,7 @@ pub fn Flight.overhang(self) -> Int { max(@hot_spot.distance_from_center() - saf
 
 // The heat that reaches the cabin in a tick, around the shield's edge and through its holes.
 pub fn Flight.spill(self) -> Temperature {
-  (@overhang() + @shield.hole_count() * spill_per_hole) * @fire() / 300
+  (@overhang() * spill_per_overhang + @shield.hole_count() * spill_per_hole) * @fire() / 300
 }
 
 pub fn Flight.steer(edit self, aim: Point) {
