@@ -37,3 +37,86 @@ test "nothing changes after nine minutes" {
   flight.advance()
   expect flight.has_landed() and flight == landed
 }
+
+test "fire past the ring and fire through holes both reach the cabin's air" {
+  // The fire is at 40% after 225 ticks.
+  calm = Flight { ..Flight(:orbit, 1), tick: 225 }
+  expect Flight { ..calm, hot_spot: Point { x: 3800 } }.spill() == 0
+  var leaning = Flight { ..calm, hot_spot: Point { x: 4800 } }
+  leaning.advance()
+  expect leaning.cabin.air == 18_400
+
+  var holed = calm
+  while holed.shield.hole_count() == 0 { holed.shield.burn(Point {}, 50_000) }
+  expect holed.shield.hole_count() == 1 and holed.spill() == 26
+}
+
+// A flight whose only trouble has just struck, in its first tick.
+fn struck_by(trouble: Trouble, opened: [Pipe]) -> Flight {
+  var flight = Flight { ..Flight(:orbit, 1), incidents: [Incident { tick: 1, trouble }] }
+  for pipe in opened { flight.press(pipe) }
+  flight.advance()
+  flight
+}
+
+test "a valve sticks as it stands for forty seconds, less five for a knock" {
+  is_open = each(false, true)
+  var flight = struck_by(:jam(:main_b), [Pipe.main_b].filter(_ => is_open))
+  flight.press(:main_b)
+  fly(edit flight, 35 * 5 - 1)
+  expect Pipe.all.filter(pipe => flight.plumbing.valve(pipe).is_stuck()) == [:main_b]
+  flight.advance()
+  expect not flight.plumbing.valve(:main_b).is_stuck()
+  expect flight.plumbing.tank.spent == (if is_open { 176 } else { 0 })
+}
+
+test "a crack seals in six seconds, but only if its main is open too" {
+  is_fed = each(false, true)
+  var flight = struck_by(:crack(16), [:branch_1, if is_fed { :main_a } else { :main_b }])
+  fly(edit flight, 6 * 5 - 1)
+  expect flight.shield.tiles[16].is_cracked()
+  flight.advance()
+  expect (flight.shield.tiles[16].condition == :sealed) == is_fed
+}
+
+test "a short circuit overheats the cabin, unless the chiller is open and has coolant" {
+  (is_open, coolant) = (each(false, true), each(0, 125))
+  var flight = struck_by(:short_circuit, [])
+  flight.press(:cabin)
+  while flight.plumbing.tank.left > coolant { _ = flight.plumbing.pump() }
+  if not is_open { flight.press(:cabin) }
+  fly(edit flight, 125)
+  expect flight.cabin.is_too_hot() == (not is_open or coolant == 0)
+}
+
+// The page reports a drag from as far off as this.
+type Reach = Int where -99_999 <= it <= 99_999
+type Move = steer(Reach, Reach) | press(Pipe) | wait(u8)
+
+// The claims say nothing of a tick that panics, so this flies all the way down.
+test "any handling lands, and the hot spot neither jumps nor leaves the shield" (
+  mission: Mission,
+  seed: Int,
+  moves: List<Move>,
+) {
+  set_time_limit(120s)
+  var flight = Flight(mission, seed)
+  for move in moves {
+    match move {
+      :steer(x, y) => flight.steer(Point { x, y })
+      :press(pipe) => flight.press(pipe)
+      :wait(ticks) => for _ in 0..ticks {
+        from = copy flight.hot_spot
+        flight.advance()
+        expect flight.hot_spot.distance(from) <= 190
+        expect flight.aim.distance_from_center() <= 4800
+
+        // A step along the edge can be rounded outward by one unit.
+        expect flight.hot_spot.distance_from_center() <= 4801
+      }
+    }
+  }
+
+  fly(edit flight, flight_ticks - flight.tick)
+  expect flight.has_landed()
+}
