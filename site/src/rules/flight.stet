@@ -118,8 +118,8 @@ pub fn Flight.advance(edit self) {
     }
   }
 
-  // Nor does an open one once the tank is dry. Where no pipe ran, no coolant shows
-  // and no crack seals.
+  // Nor does an open one once the tank is dry. Where no pipe ran, no coolant shows and no crack
+  // seals.
   claim old @has_landed() or every id in 0..tile_count {
     (any pipe in @running { pipe.first <= id < pipe.end })
       or (@coolant_at[id] is none

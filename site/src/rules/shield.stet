@@ -2,7 +2,7 @@
 import ./honeycomb { Bay, TileId, centers, neighbors, tile_count }
 import ./pipes { Pipe, feeder, is_in_flow_order, tile_upstream }
 import ./point { Point }
-import ./tile { Tile, coolant_after_meeting, tile_after_meeting }
+import ./tile { Tile, coolant_after_meeting, is_uncooled, tile_after_meeting }
 import ./units { Temperature, degree }
 
 pub const hot_spot_radius = 2600
@@ -82,7 +82,7 @@ pub fn Shield.cool(edit self, running: [Pipe]) -> List<Temperature?> {
   var arrivals = List<Temperature?>.filled(tile_count, none)
   var outlets = List.filled(Pipe.all.size, tank_temperature)
   for at, pipe in running {
-    invariant arrivals.size == tile_count and outlets.size == Pipe.all.size
+    // The claims hold of the pipes that are done, and `outlets` has what left their last tiles.
     invariant every id in 0..tile_count {
       (any done in running[..at] { done.first <= id < done.end })
         or (@tiles[id] == old @tiles[id] and arrivals[id] is none)
@@ -96,11 +96,9 @@ pub fn Shield.cool(edit self, running: [Pipe]) -> List<Temperature?> {
       done == :cabin or outflow(old self, arrivals, done.end - 1) == outlets[Int(done)]
     }
 
-    prove every id in pipe.first..pipe.end { @tiles[id] == old @tiles[id] }
     spec (tiles_before, arrivals_before) = (@tiles, arrivals)
     var coolant = if feeder(pipe) is some(main) { outlets[Int(main)] } else { tank_temperature }
     for id in pipe.first..pipe.end {
-      invariant arrivals.size == tile_count
       invariant every other in 0..tile_count {
         pipe.first <= other < id
           or (@tiles[other] == tiles_before[other] and arrivals[other] == arrivals_before[other])
@@ -128,6 +126,7 @@ pub fn Shield.cool(edit self, running: [Pipe]) -> List<Temperature?> {
 
 pub fn Shield.crack(edit self, id: TileId) {
   claim is_no_thicker(self, old self)
+  claim every other in 0..tile_count { is_uncooled(@tiles[other], old @tiles[other]) }
 
   @tiles[id].crack()
 }
