@@ -26,29 +26,52 @@ troubles differ each time, unless you fly it again, or add a number to the addre
 ## What's proved
 
 These hold for every tick of a flight, however it's steered and whichever valves are pressed. The
-claims are in site/src/rules/flight.stet and the files that it imports, and cover calls that return.
+claims are in site/src/rules/flight.stet and the files that it imports.
 
-- **A tile never regains thickness.**
-- **Coolant spent plus coolant left equals the whole number of units at the start.** None comes back.
+- **A tile never regains thickness.** Nor is it ever hotter than its recorded peak.
+- **Coolant spent plus coolant left equals the whole number of units at the start.** None comes
+  back. Every pipe with an open path runs while there's coolant to spare, and no other does. A whole
+  tick costs exactly one unit for each pipe that ran, and so nothing while every path is shut.
 - **A crate is lost when its own temperature passes its limit, and never otherwise.** That's judged
   in the whole degrees that its gauge is given. It starts safe, and once it's lost it stays lost.
+  There's always one crate of each kind, and its peak rises only to a temperature that it has reached.
 - **A closed pipe cools nothing beyond it.** Each tile beyond a closed valve ends the tick at just
-  the temperature that it would have with no coolant in that tick. It still trades heat with its
-  neighbors. While the chiller is shut, pumping coolant doesn't touch the cabin.
+  the temperature and thickness that it would have with no coolant in that tick, and a crack in it
+  gets no nearer to sealing. It still trades heat with its neighbors. With an empty tank, that's so
+  of every tile.
+- **The cabin is chilled only while the chiller runs.** Otherwise its air and crates end the tick
+  just as the heat leaves them, and the air cools no faster than it would with no fire at all.
+- **Only a press opens or shuts a valve.** They all start shut. A press turns its own valve, unless
+  that's stuck, and leaves the others alone.
+- **Coolant warmed by one tile is what reaches the next.** A main starts with coolant from the tank,
+  and a branch with what left its main. Each tile on a running pipe trades heat with that coolant,
+  and if the tile was at least a degree hotter, it gets cooler and the coolant gets warmer.
 
-It's also proved that every pipe with an open path is pumped while there's coolant to spare, at one
-unit each, and that coolant leaves a tile warmer than it came, if the tile was at least a degree hotter.
+Steering changes only the aim, and a press only the valve. After the landing, a tick changes nothing.
+
+### Where the proofs stop
+
+- They cover calls that return. An overflow or a bad index is caught at run time, wherever the
+  compiler hasn't ruled it out. A test flies generated moves down to the landing, to look for one.
+- They take the map as given: which tiles each pipe runs under, and which main feeds it.
+- "With no coolant" means what `Shield.burn` does, and "as the heat leaves them" means what
+  `Cabin.warm` does. Neither is given the valves or the tank, but their sums are only tested.
+- They end at the `Flight`. No claim says what the page shows, or which valve a control presses.
 
 ## What's only tested
 
-- Which tiles each pipe runs under, and which main feeds it. The proofs take that map as given.
-- That an open pipe spares its tiles, that warmed coolant is what reaches the next tile, and that
-  heat spreads sideways.
-- How heat reaches a crate, and the cracks, stuck valves, alarms and records.
-- The balance. On eight flights of each mission, an autopilot saves at least four crates and
-  sometimes all six, while doing nothing saves none.
+- The map of the pipes and the crates' bays.
+- That an open pipe spares its tiles from wear, and that heat spreads sideways.
+- How heat reaches the cabin and a crate, how long cracks and stuck valves last, and the alarms and
+  records.
+- The balance, on eight flights of each mission. An autopilot saves at least four crates and
+  sometimes all six, but never all six by its steering alone or its valves alone. Doing nothing
+  saves none. Steady circling with the chiller on, tried in 32 ways, never saves all six on Lunar
+  Skip or Mars Express. **It does win Milk Run,** on seven flights of the eight if it follows the
+  dotted ring. Whether the first mission should be that easy is an open question.
 - All that the page shows and does. Page tests work it by mouse, touch and keys, and read back its
-  figures and sample pixels of the shield.
+  figures and sample pixels of the shield. They read a crate's gauge, and its fate on deck, both at
+  its limit and a hair past it.
 
 The flames, the sky and the parachutes were checked only by eye. No test hears the sound.
 
