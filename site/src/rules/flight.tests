@@ -79,6 +79,20 @@ test "a crack seals in six seconds, but only if its main is open too" {
   expect (flight.shield.tiles[16].condition == :sealed) == is_fed
 }
 
+test "a crack doesn't seal while its tile is charring, even if coolant nearly keeps up" {
+  var flight = Flight { ..struck_by(:crack(1), []), tick: 1100 }
+  flight.steer(Point { x: 500, y: 866 })
+  fly(edit flight, 50)
+  flight.press(:main_a)
+  for _ in 0..200 {
+    thickness = copy flight.shield.tiles[1].thickness
+    flight.advance()
+    expect flight.shield.tiles[1].thickness < thickness
+  }
+
+  expect flight.shield.tiles[1].condition == :cracked(30)
+}
+
 test "a short circuit overheats the cabin, unless the chiller is open and has coolant" {
   (is_open, coolant) = (each(false, true), each(0, 125))
   var flight = struck_by(:short_circuit, [])
