@@ -9,7 +9,7 @@ import ./plan { Incident, Trouble, schedule_incidents, stow_crates }
 import ./plumbing { Plumbing, has_same_setting, is_cut_off, is_fairly_served, obeys_press }
 import ./point { Point }
 import ./shield { Shield, is_cooled_in_turn, is_no_thicker }
-import ./tile { is_uncooled }
+import ./tile { is_uncooled, is_unmended }
 import ./units { Temperature, flight_ticks }
 
 // The hot spot can go as far as `farthest_roll`, but past `safe_roll` its flames reach the cabin.
@@ -90,6 +90,11 @@ pub fn Flight.press(edit self, pipe: Pipe) {
 pub fn Flight.advance(edit self) {
   // A tile never regains thickness.
   claim is_no_thicker(@shield, old @shield)
+
+  // A crack gets no nearer to sealing in a tick that chars its tile.
+  claim every id, tile in @shield.tiles {
+    if tile.thickness < old @shield.tiles[id].thickness { is_unmended(tile, old @shield.tiles[id]) }
+  }
 
   // Coolant spent plus coolant left equals what there was at the start, and none comes back.
   claim @plumbing.tank.spent + @plumbing.tank.left == old @plumbing.tank.capacity

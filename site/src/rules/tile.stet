@@ -65,6 +65,8 @@ pub fn Tile.cool(edit self, coolant: Temperature) -> Temperature {
   claim @thickness == old @thickness
   claim @temperature == tile_after_meeting(old @temperature, coolant)
   claim result == coolant_after_meeting(old @temperature, coolant)
+  claim (@condition != old @condition)
+    == (old @condition is :cracked(_) and old @temperature <= charring_point)
 
   // Heat flows only from the hotter to the colder, and they never trade places.
   claim if old @temperature >= coolant { coolant <= result <= @temperature <= old @temperature }
@@ -83,11 +85,16 @@ pub fn Tile.cool(edit self, coolant: Temperature) -> Temperature {
   coolant + gap / coolant_lag
 }
 
+// Its condition hasn't changed, unless it has newly cracked.
+pub spec fn is_unmended(now: Tile, earlier: Tile) -> Bool {
+  now.condition == earlier.condition or now.condition == :cracked(ticks_to_seal)
+}
+
 // The tile is just as the fire left it, unless it has newly cracked.
 pub spec fn is_uncooled(tile: Tile, scorched: Tile) -> Bool {
   tile.temperature == scorched.temperature
     and tile.thickness == scorched.thickness
-    and (tile.condition == scorched.condition or tile.condition == :cracked(ticks_to_seal))
+    and is_unmended(tile, scorched)
 }
 
 pub fn Tile.crack(edit self) {
