@@ -2,7 +2,7 @@
 import ./honeycomb { Bay, TileId, centers, neighbors, tile_count }
 import ./pipes { Pipe, feeder, is_in_flow_order, tile_upstream }
 import ./point { Point }
-import ./tile { Tile, coolant_after_meeting, is_uncooled, tile_after_meeting }
+import ./tile { Tile, charring_point, coolant_after_meeting, is_uncooled, tile_after_meeting }
 import ./units { Temperature, degree }
 
 pub const hot_spot_radius = 2600
@@ -22,6 +22,10 @@ pub spec fn is_no_thicker(now: Shield, earlier: Shield) -> Bool {
 // One tick of fire, which gives `heat` to a tile at the very middle of the hot spot.
 pub fn Shield.burn(edit self, hot_spot: Point, heat: Temperature) {
   claim is_no_thicker(self, old self)
+  claim every id, tile in @tiles {
+    tile.condition == old @tiles[id].condition
+      and if tile.thickness < old @tiles[id].thickness { tile.temperature > charring_point }
+  }
 
   // What spreads is worked out first, so that the order of the tiles makes no difference.
   spread = List.filled_by(tile_count, id => @heat_from_neighbors(id))
@@ -68,7 +72,13 @@ pub spec fn is_cooled_in_turn(
 // when it got there, if any did.
 pub fn Shield.cool(edit self, running: [Pipe]) -> List<Temperature?> {
   proved require is_in_flow_order(running)
-  claim is_no_thicker(self, old self)
+  claim every id, tile in @tiles {
+    tile.thickness == old @tiles[id].thickness
+      and if old @tiles[id].temperature > charring_point {
+        tile.condition == old @tiles[id].condition
+      }
+  }
+
   claim result.size == tile_count
   claim every id in 0..tile_count {
     (any pipe in running { pipe.first <= id < pipe.end })

@@ -75,13 +75,13 @@ pub fn Tile.cool(edit self, coolant: Temperature) -> Temperature {
     result > coolant and @temperature < old @temperature
   }
 
-  gap = @temperature - coolant
-  @temperature -= gap / cooling_lag
-  @peak = max(@peak, @temperature)
-  if @condition is :cracked(ticks_left) and @temperature < charring_point {
+  if @condition is :cracked(ticks_left) and @temperature <= charring_point {
     @condition = if ticks_left > 1 { :cracked(ticks_left - 1) } else { :sealed }
   }
 
+  gap = @temperature - coolant
+  @temperature -= gap / cooling_lag
+  @peak = max(@peak, @temperature)
   coolant + gap / coolant_lag
 }
 
