@@ -29,6 +29,18 @@ test "a dry branch is reported until its main is opened" {
   expect alerts_of(flight).is_empty()
 }
 
+test "a crack is listed ahead of the advice about dry branches" {
+  var flight = Flight(:orbit, 7)
+  for pipe in [Pipe.branch_1, :branch_3] { flight.press(pipe) }
+  _ = fly_until(edit flight, it => it is :crack(_))
+  expect alerts_of(flight).map(alert => alert.title()) == [
+    "Crack on Main C",
+    "Branch 1 is open, but dry",
+    "Branch 3 is open, but dry",
+    "Drag the fire around",
+  ]
+}
+
 test "there's a warning before the first hole, and before the first loss" {
   var flight = Flight(:moon, each(0..6))
   _ = fly_until(edit flight, it => it == :wearing_thin)
