@@ -20,6 +20,11 @@ pub type Alert =
 
 // The most pressing come first.
 pub fn alerts_of(flight: Flight) -> List<Alert> {
+  // A small screen shows only the first few, so nothing that can wait may hide something urgent.
+  claim every i in 1..result.size {
+    if result[i].is_urgent() { result[i - 1].is_urgent() }
+  }
+
   var alerts = List<Alert>()
   for crate in flight.cabin.crates {
     if crate.is_in_danger() { alerts.push(:crate_in_danger(crate.kind, crate.bay.pipe)) }
@@ -67,6 +72,9 @@ fn steering_alerts(flight: Flight) -> List<Alert> {
 pub fn Alert.is_alarm(self) -> Bool {
   not (self is :not_steering | :dry_branch(_, _) | :wearing_thin | :spilling)
 }
+
+// Nothing can be done about a hole, and its alarm stays for the rest of the flight.
+fn Alert.is_urgent(self) -> Bool { @is_alarm() and self is not :holes(_) }
 
 pub fn Alert.title(self) -> Text {
   match self {
