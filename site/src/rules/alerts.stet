@@ -33,7 +33,7 @@ pub fn alerts_of(flight: Flight) -> List<Alert> {
   // A hot cabin puts several crates in danger at once, so it goes before them as their cause.
   if cabin_alert(flight) is some(alert) { alerts.insert(0, alert) }
   for pipe in Pipe.all { alerts.append(pipe_alerts(flight, pipe)) }
-  alerts + steering_alerts(flight)
+  (alerts + steering_alerts(flight)).sorted_by(alert => not alert.is_urgent())
 }
 
 fn cabin_alert(flight: Flight) -> Alert? {
