@@ -40,6 +40,15 @@ test "one finger can turn a valve while another steers" {
   expect tab.texts(css(".valve[aria-pressed=true]")) == ["C", "5"]
 }
 
+test "two fingers can open a main and its branch together" {
+  tab = start_flight()
+  tab.finger_down("Main C", 15.0, 15.0)
+  tab.finger_down("Branch 5", 15.0, 15.0, finger: 2)
+  tab.finger_up()
+  tab.finger_up(finger: 2)
+  expect tab.texts(css(".valve[aria-pressed=true]")) == ["C", "5"]
+}
+
 test "a drag that starts on a valve moves the fire, and leaves the valve alone" {
   tab = start_flight()
   tab.hover("Main B")
