@@ -22,6 +22,23 @@ pub fn point_at(tab: BrowserTab, place: Point) {
   tab.point_at(css("#stage"), x, y)
 }
 
+// What a player's first finger, or the mouse, may be doing when another finger taps.
+pub type Hold = finger_drag | drag_from_valve | mouse_drag | finger_on_valve | finger_on_gauge
+
+pub fn begin_hold(tab: BrowserTab, hold: Hold) {
+  match hold {
+    :finger_drag => tab.finger_down(css("#stage"), 100.0, 300.0)
+    :drag_from_valve | :finger_on_valve => tab.finger_down("Main B", 15.0, 15.0)
+    :finger_on_gauge => tab.finger_down(css(".cargo"), 15.0, 15.0)
+    :mouse_drag => {
+      tab.point_at(css("#stage"), 100.0, 300.0)
+      tab.pointer_down()
+    }
+  }
+
+  if hold == :drag_from_valve { tab.finger_move(css("#stage"), 100.0, 300.0) }
+}
+
 pub fn color_at(tab: BrowserTab, place: Point) -> TestColor {
   (stage, canvas) = (tab.bounding_box(css("#stage")), tab.bounding_box(css("#sharp")))
   (x, y) = on_stage(tab, place)

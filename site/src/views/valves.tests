@@ -1,5 +1,5 @@
 import test_tabs { BrowserTab, css, wait }
-import ../helpers { color_at, is_aimed_at, point_at, start_flight }
+import ../helpers { Hold, begin_hold, color_at, is_aimed_at, point_at, start_flight }
 import ../rules/point { Point }
 
 with test_tabs
@@ -47,6 +47,29 @@ test "two fingers can open a main and its branch together" {
   tab.finger_up()
   tab.finger_up(finger: 2)
   expect tab.texts(css(".valve[aria-pressed=true]")) == ["C", "5"]
+}
+
+test "each tap turns its valve just once, whatever else is held" {
+  set_time_limit(120s)
+  (tab, hold) = (start_flight(), each(Hold.all))
+  begin_hold(tab, hold)
+  for valve in ["Branch 5", "Cabin chiller"] {
+    for is_open in ["true", "false"] {
+      tab.finger_down(valve, 15.0, 15.0, finger: 2)
+      tab.finger_up(finger: 2)
+      expect tab.attribute(valve, "aria-pressed") == is_open
+    }
+  }
+
+  // This tap outlasts the hold, and the presses after it are made alone.
+  tab.finger_down("Branch 5", 15.0, 15.0, finger: 2)
+  if hold == :mouse_drag { tab.pointer_up() } else { tab.finger_up() }
+  tab.finger_up(finger: 2)
+  expect tab.attribute("Branch 5", "aria-pressed") == "true"
+  tab.tap("Branch 5")
+  expect tab.attribute("Branch 5", "aria-pressed") == "false"
+  tab.click("Branch 5")
+  expect tab.attribute("Branch 5", "aria-pressed") == "true"
 }
 
 test "a drag that starts on a valve moves the fire, and leaves the valve alone" {
