@@ -24,13 +24,12 @@ pub view ValveButton(pipe: Pipe) {
   live valve = game.flight.plumbing.valve(pipe)
   var is_held = false
   var has_slid_off = false
+  var is_by_finger = false
 
   fn begin_press(event: PointerEvent) {
     @is_held = true
     @has_slid_off = false
-
-    // A browser sends no click for a tap while another finger is down.
-    if event.touch and steering.is_dragging { game.press(pipe) }
+    @is_by_finger = event.touch
   }
 
   // The fire is often under a valve, so a press that slides off one is taken as a drag of the fire.
@@ -43,9 +42,15 @@ pub view ValveButton(pipe: Pipe) {
     if @has_slid_off { game.steer(steering.place_of(event)) }
   }
 
+  // A browser sends no click while another finger is down, so a tap counts as its finger lifts.
+  fn end_press() {
+    if @is_held and @is_by_finger and not @has_slid_off { game.press(pipe) }
+    @is_held = false
+  }
+
   fn click(event: PointerEvent) {
     is_by_keyboard = event.click_count == 0
-    if is_by_keyboard or not @has_slid_off { game.press(pipe) }
+    if is_by_keyboard or not (@is_by_finger or @has_slid_off) { game.press(pipe) }
   }
 
   <button
@@ -55,7 +60,7 @@ pub view ValveButton(pipe: Pipe) {
     aria-pressed={@valve.is_open}
     on.pointerdown={begin_press(event)}
     on.pointermove={slide(event)}
-    on.pointerup={@is_held = false}
+    on.pointerup={end_press()}
     on.pointercancel={@is_held = false}
     on.click={click(event)}
   >
