@@ -36,6 +36,17 @@ test "a finger can steer again after its touch is interrupted" {
   expect is_aimed_at(tab, Point { y: -2850 })
 }
 
+test "a drag goes on after another finger has missed a valve" {
+  tab = start_flight()
+  middle = tab.bounding_box(css("#stage")).width / 2.0
+  tab.finger_down(css("#stage"), middle, middle)
+  tab.finger_down(css("#stage"), middle + 100.0, middle, finger: 2)
+  tab.finger_up(finger: 2)
+  tab.finger_move(css("#stage"), middle, middle / 2.0)
+  wait(1s)
+  expect is_aimed_at(tab, Point { y: -2850 })
+}
+
 test "a tap on an arrow key nudges the aim, and holding it goes on to the edge" {
   tab = start_flight()
   tab.press("down")
