@@ -1,5 +1,5 @@
 import test_tabs { css, wait }
-import ./helpers { is_aimed_at, is_blazing, point_at, start_flight }
+import ./helpers { Hold, begin_hold, is_aimed_at, is_blazing, point_at, start_flight }
 
 with test_tabs
 
@@ -44,6 +44,29 @@ test "a drag goes on after another finger has missed a valve" {
   tab.finger_up(finger: 2)
   tab.finger_move(css("#stage"), middle, middle / 2.0)
   wait(1s)
+  expect is_aimed_at(tab, Point { y: -2850 })
+}
+
+test "when one of two drags ends, the other steers" {
+  set_time_limit(120s)
+  (tab, hold) = (start_flight(), each(Hold.finger_drag, :drag_from_valve, :mouse_drag))
+  middle = tab.bounding_box(css("#stage")).width / 2.0
+  begin_hold(tab, hold)
+  tab.finger_down(css("#stage"), middle + 100.0, middle, finger: 2)
+  is_first_let_go = each(true, false)
+  if is_first_let_go {
+    if hold == :mouse_drag { tab.pointer_up() } else { tab.finger_up() }
+    tab.finger_move(css("#stage"), middle, middle / 2.0, finger: 2)
+  } else {
+    tab.finger_up(finger: 2)
+    if hold == :mouse_drag {
+      tab.point_at(css("#stage"), middle, middle / 2.0)
+    } else {
+      tab.finger_move(css("#stage"), middle, middle / 2.0)
+    }
+  }
+
+  wait(400ms)
   expect is_aimed_at(tab, Point { y: -2850 })
 }
 
