@@ -9,9 +9,9 @@ const lead = 400
 
 var held_arrows = Set<Point>()
 
-// The pointer that's dragging. Other fingers are free to turn valves.
-var dragging: Int? = none
-pub live is_dragging = @dragging is not none
+// The pointers that are down on the shield. The latest one steers.
+var dragging = List<Int>()
+pub live is_dragging = not @dragging.is_empty()
 
 pub table arrow(key: Str) -> Point? {
   "ArrowLeft"  => Point { x: -lead }
@@ -36,17 +36,15 @@ fn from_middle(share: F64) -> Int {
 
 pub fn grab(event: PointerEvent) {
   if event.button != 0 { return }
-  @dragging = event.id
+  @dragging.push(event.id)
   game.steer(place_of(event))
 }
 
 pub fn drag(event: PointerEvent) {
-  if @dragging == event.id { game.steer(place_of(event)) }
+  if @dragging.last() == event.id { game.steer(place_of(event)) }
 }
 
-pub fn let_go(event: PointerEvent) {
-  if @dragging == event.id { @dragging = none }
-}
+pub fn let_go(event: PointerEvent) { @dragging.retain(id => id != event.id) }
 
 pub fn hold_key(event: KeyEvent) {
   if game.phase != :flying or event.alt or event.ctrl or event.meta { return }
@@ -77,5 +75,5 @@ task release_everything {
   restart on game.phase
 
   @held_arrows = Set()
-  @dragging = none
+  @dragging = []
 }
