@@ -1,4 +1,4 @@
-import test_tabs { css, wait }
+import test_tabs { css, open_tab, wait }
 import ./helpers { Hold, begin_hold, is_aimed_at, is_blazing, point_at, start_flight }
 
 with test_tabs
@@ -68,6 +68,15 @@ test "when one of two drags ends, the other steers" {
 
   wait(400ms)
   expect is_aimed_at(tab, Point { y: -2850 })
+}
+
+test "a double click on Begin leaves the fire in the middle" {
+  tab = open_tab("/")
+  tab.set_frame_rate(5)
+  tab.point_at("Begin reentry", 400.0, 20.0)
+  tab.double_click("Begin reentry")
+  wait(1s)
+  expect is_aimed_at(tab, Point {})
 }
 
 test "a tap on an arrow key nudges the aim, and holding it goes on to the edge" {
