@@ -1,4 +1,4 @@
-import test_tabs { css, open_tab, wait }
+import test_tabs { BrowserTab, css, open_tab, wait }
 import ./helpers { Hold, begin_hold, is_aimed_at, is_blazing, point_at, start_flight }
 
 with test_tabs
@@ -77,6 +77,42 @@ test "a double click on Begin leaves the fire in the middle" {
   tab.double_click("Begin reentry")
   wait(1s)
   expect is_aimed_at(tab, Point {})
+}
+
+fn press_at(tab: BrowserTab, target: Str, x: F64, y: F64, is_touch: Bool) {
+  if is_touch {
+    tab.finger_down(target, x, y)
+    tab.finger_up()
+  } else {
+    tab.point_at(target, x, y)
+    tab.pointer_down()
+    tab.pointer_up()
+  }
+}
+
+test "a double press that starts the clock works no control under it, but a later press does" {
+  set_time_limit(120s)
+  (button, is_touch) = (each("Begin reentry", "Resume", "Start over"), each(false, true))
+  tab = start_flight()
+  valves = tab.bounding_boxes(css(".valve"))
+  tab.press("p")
+  if button == "Begin reentry" { tab.click("Missions") }
+  wait(1s)
+
+  // The press is over a valve if the button hides one, and otherwise over the bare shield.
+  box = tab.bounding_box(button)
+  hidden = valves.first_where(valve => valve.overlaps(box))
+  expect (hidden is not none) == (button == "Start over")
+  spot = hidden else box
+  x = (max(box.x, spot.x) + min(box.x + box.width, spot.x + spot.width)) / 2.0
+  y = (max(box.y, spot.y) + min(box.y + box.height, spot.y + spot.height)) / 2.0
+  press_at(tab, button, x - box.x, y - box.y, is_touch)
+  for is_late in [false, true] {
+    press_at(tab, css("main"), x, y, is_touch)
+    wait(1s)
+    is_untouched = is_aimed_at(tab, Point {}) and tab.count(css(".valve[aria-pressed=true]")) == 0
+    expect is_untouched != is_late
+  }
 }
 
 test "a tap on an arrow key nudges the aim, and holding it goes on to the edge" {
