@@ -10,7 +10,7 @@ import ./views/pause { PauseDialog }
 import ./views/recovery { Recovery }
 
 view Page() {
-  <main class="dark" on.keydown={keys.press(event)} on.keyup={steering.release_key(event)}>
+  <main class="dark" on.keydown={keys.press(event)} on.keyup={steering.release_key(event)} on.pointerup={steering.note_lift(event)}>
     <Backdrop/>
     match game.phase {
       :briefing => <Briefing/>

@@ -39,18 +39,22 @@ pub view ValveButton(pipe: Pipe) {
       @has_slid_off = true
     }
 
-    if @has_slid_off { game.steer(steering.place_of(event)) }
+    if @has_slid_off { steering.aim_at(event) }
+  }
+
+  fn turn(event: PointerEvent) {
+    if not @has_slid_off and not steering.is_echo(event) { game.press(pipe) }
   }
 
   // A browser sends no click while another finger is down, so a tap counts as its finger lifts.
-  fn end_press() {
-    if @is_held and @is_by_finger and not @has_slid_off { game.press(pipe) }
+  fn end_press(event: PointerEvent) {
+    if @is_held and @is_by_finger { turn(event) }
     @is_held = false
   }
 
   fn click(event: PointerEvent) {
     is_by_keyboard = event.click_count == 0
-    if is_by_keyboard or not (@is_by_finger or @has_slid_off) { game.press(pipe) }
+    if is_by_keyboard { game.press(pipe) } else if not @is_by_finger { turn(event) }
   }
 
   <button
@@ -60,7 +64,7 @@ pub view ValveButton(pipe: Pipe) {
     aria-pressed={@valve.is_open}
     on.pointerdown={begin_press(event)}
     on.pointermove={slide(event)}
-    on.pointerup={end_press()}
+    on.pointerup={end_press(event)}
     on.pointercancel={@is_held = false}
     on.click={click(event)}
   >
