@@ -1,4 +1,4 @@
-import test_tabs
+import test_tabs { BrowserTab, css }
 import ./helpers { start_flight }
 
 with test_tabs
@@ -7,4 +7,39 @@ test "M mutes while the help that says so is showing" {
   tab = start_flight()
   for key in ["p", "m", "p"] { tab.press(key) }
   expect tab.attribute("Mute", "aria-pressed") == "true"
+}
+
+// All that a shortcut can change: the open valves, the sound and the pause.
+fn switched_on(tab: BrowserTab) -> List<Text> {
+  var names = tab.texts(css(".valve[aria-pressed=true]"))
+  if tab.count(css("[aria-label=Mute][aria-pressed=true]")) == 1 { names.push("muted") }
+  if tab.is_visible("Resume") { names.push("paused") }
+  names
+}
+
+test "each key does its own job and no other, and leaves the browser's shortcuts alone" {
+  set_time_limit(120s)
+  (tab, is_paused) = (start_flight(), each(false, true))
+  if is_paused { tab.click("Pause") }
+  at_rest = switched_on(tab)
+  for key in ["a", "b", "c", "0", "1", "2", "3", "4", "5", "6", "p", "m"] {
+    for modifier in ["ctrl", "alt"] {
+      tab.press("{modifier}+{key}")
+      expect switched_on(tab) == at_rest
+    }
+
+    tab.press(key)
+    expected: Text = match (key, is_paused) {
+      ("p", false) => "paused"
+      ("p", true) => ""
+      ("m", false) => "muted"
+      ("m", true) => "muted paused"
+      (_, false) => key.upper_ascii()
+      (_, true) => "paused"
+    }
+
+    expect switched_on(tab).join(" ") == expected
+    tab.press(key)
+    expect switched_on(tab) == at_rest
+  }
 }
