@@ -25,7 +25,7 @@ pub fn press(event: KeyEvent) {
   if event.repeat { return }
   match @listener.press(event, @commands) else return {
     :turn(pipe) => game.press(pipe)
-    :pause => game.pause()
+    :pause => if game.phase == :paused { game.resume() } else { game.pause() }
     :mute => sound.toggle()
   }
 }

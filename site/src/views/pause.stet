@@ -2,14 +2,11 @@
 import widgets/dialog
 import widgets/shortcuts { KeyCaps }
 import ../game
+import ../keys
 import ./briefing { Lessons }
 
 pub view PauseDialog() {
-  <dialog.Dialog
-    aria-label="Paused"
-    on.close={game.resume()}
-    on.keydown={if event.key.lower_ascii() == "p" and not event.repeat { game.resume() }}
-  >
+  <dialog.Dialog aria-label="Paused" on.close={game.resume()} on.keydown={keys.press(event)}>
     <div class="stack">
       <h2>"Paused"</h2>
       <Lessons/>
