@@ -1,6 +1,7 @@
 // Nine Minutes of Fire: a game about bringing a cargo capsule through reentry.
 import ./game
 import ./keys
+import ./speaker { Audio, WebAudio }
 import ./steering
 import ./views/backdrop { Backdrop }
 import ./views/briefing { Briefing }
@@ -8,6 +9,8 @@ import ./views/cockpit { Cockpit }
 import ./views/descent { Descent }
 import ./views/pause { PauseDialog }
 import ./views/recovery { Recovery }
+
+with Audio = WebAudio {}
 
 view Page() {
   <main class="dark" on.keydown={keys.press(event)} on.keyup={steering.release_key(event)} on.pointerup={steering.note_lift(event)}>

@@ -1,20 +1,16 @@
 // What the game sounds like. These tasks follow its state, so nothing else has to ask for a sound.
-import browser
 import storage
 import ./draw/splashdown { seconds_to_splash }
 import ./game
 import ./inspection
 import ./rules/pipes { Pipe }
-import ./speaker { Speaker }
+import ./speaker { Audio }
 
 live setting = storage.slot("muted", false)
 pub live is_muted = @setting.value
-var output: Speaker? = none
 
 // A browser allows sound only after a click or a key press, so this is called from one.
-pub fn wake() {
-  if @output is none and window.supports("AudioContext") { @output = Speaker() }
-}
+pub fn wake() { Audio.wake() }
 
 pub fn toggle() { @setting.set(not @is_muted) }
 
@@ -28,7 +24,7 @@ live rush = match game.phase {
 task roar {
   restart on @rush
 
-  if @output is some(output) { output.set_rush(@rush) }
+  Audio.set_rush(@rush)
 }
 
 // A sound is played when one of these counts changes.
@@ -53,14 +49,14 @@ task chime {
   loop {
     earlier = @tally
     await until @tally != earlier
-    if @output is some(output) { announce(output, earlier, @tally) }
+    announce(earlier, @tally)
   }
 }
 
-fn announce(through: Speaker, earlier: Tally, now: Tally) {
-  if now.alarms > earlier.alarms { through.play([880.0, 660.0, 880.0, 660.0], 0.11) }
-  if now.open_valves > earlier.open_valves { through.play([330.0, 495.0], 0.04) }
-  if now.open_valves < earlier.open_valves { through.play([330.0, 220.0], 0.04) }
-  if now.good_news > earlier.good_news { through.play([523.0, 659.0, 784.0, 1047.0], 0.12) }
-  if now.bad_news > earlier.bad_news { through.play([294.0, 233.0, 147.0], 0.24) }
+fn announce(earlier: Tally, now: Tally) {
+  if now.alarms > earlier.alarms { Audio.play([880.0, 660.0, 880.0, 660.0], 0.11) }
+  if now.open_valves > earlier.open_valves { Audio.play([330.0, 495.0], 0.04) }
+  if now.open_valves < earlier.open_valves { Audio.play([330.0, 220.0], 0.04) }
+  if now.good_news > earlier.good_news { Audio.play([523.0, 659.0, 784.0, 1047.0], 0.12) }
+  if now.bad_news > earlier.bad_news { Audio.play([294.0, 233.0, 147.0], 0.24) }
 }

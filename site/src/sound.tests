@@ -1,5 +1,48 @@
-import test_tabs
+import test_tabs { wait }
 import ./helpers { start_flight }
+
+type Ear {}
+
+Ear is Audio {
+  fn wake(self) {}
+  fn set_rush(self, _loudness: F64) {}
+  fn play(self, _pitches: [F64], _seconds_each: F64) {}
+}
+
+fn loudness() -> F64 { Audio.set_rush.calls.last()?.args.loudness else 0.0 }
+
+fn tunes() -> List<List<F64>> { Audio.play.calls.map(call => call.args.pitches) }
+
+test "the fire roars, except while it's paused or muted" with test_tabs, Audio = Ear {} {
+  tab = start_flight()
+  expect Audio.wake.calls.size == 1
+  for key in ["p", "m"] {
+    wait(1s)
+    expect loudness() > 0.1
+    tab.press(key)
+    expect loudness() == 0.0
+    tab.press(key)
+  }
+}
+
+test "a valve, a crack and a loss each have a tune, unless it's muted"
+    with test_tabs, Audio = Ear {} {
+  set_time_limit(120s)
+  (tab, is_quiet) = (start_flight(), each(false, true))
+  if is_quiet { tab.press("m") }
+  for _ in 0..2 { tab.press("a") }
+
+  // A tile cracks, another burns through, and the Living crate nears its limit and then passes it.
+  tab.click("6×")
+  wait(20s)
+  (opened, shut, lost) = ([330.0, 495.0], [330.0, 220.0], [294.0, 233.0, 147.0])
+  alarm = [880.0, 660.0, 880.0, 660.0]
+  if is_quiet {
+    expect tunes().is_empty()
+  } else {
+    expect tunes() == [opened, shut, alarm, alarm, alarm, lost]
+  }
+}
 
 test "the sound stays off after a reload, until M turns it on" with test_tabs {
   tab = start_flight()

@@ -2,9 +2,35 @@
 import browser
 import random
 
-pub type Speaker { context: AudioContext, rush: GainNode }
+// Tests listen in on this.
+pub port Audio {
+  wake()
+  set_rush(loudness: F64)
+  play(pitches: [F64], seconds_each: F64)
+}
 
-pub fn Speaker.new() -> Speaker {
+// The page is silent until it has been woken.
+var output: Speaker? = none
+
+pub data WebAudio {}
+
+pub WebAudio is Audio {
+  fn wake(self) {
+    if speaker.output is none and window.supports("AudioContext") { speaker.output = Speaker() }
+  }
+
+  fn set_rush(self, loudness: F64) {
+    if speaker.output is some(output) { output.set_rush(loudness) }
+  }
+
+  fn play(self, pitches: [F64], seconds_each: F64) {
+    if speaker.output is some(output) { output.play(pitches, seconds_each) }
+  }
+}
+
+type Speaker { context: AudioContext, rush: GainNode }
+
+fn Speaker.new() -> Speaker {
   context = AudioContext()
   noise = AudioBufferSourceNode(context, buffer: white_noise(), loop_value: true)
   muffler = BiquadFilterNode(context, frequency: 360, type: :lowpass)
@@ -24,12 +50,12 @@ fn white_noise() -> AudioBuffer {
   buffer
 }
 
-pub fn Speaker.set_rush(self, loudness: F64) {
+fn Speaker.set_rush(self, loudness: F64) {
   @rush.gain.set_target_at_time(loudness, @context.current_time, 0.15)
 }
 
 // Plays the pitches one after another.
-pub fn Speaker.play(self, pitches: [F64], seconds_each: F64) {
+fn Speaker.play(self, pitches: [F64], seconds_each: F64) {
   for i, pitch in pitches {
     start = @context.current_time + F64(i) * seconds_each
     end = start + 2.5 * seconds_each
