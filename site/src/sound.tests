@@ -1,5 +1,5 @@
 import test_tabs { wait }
-import ./helpers { start_flight }
+import ./helpers { fly_to_the_end, start_flight }
 
 type Ear {}
 
@@ -52,4 +52,15 @@ test "the sound stays off after a reload, until M turns it on" with test_tabs {
   expect tab.attribute("Mute", "aria-pressed") == "true"
   tab.press("m")
   expect tab.attribute("Mute", "aria-pressed") == "false"
+}
+
+test "the splash doesn't go on in a hidden tab" with test_tabs, Audio = Ear {} {
+  set_time_limit(240s)
+  tab = start_flight()
+  fly_to_the_end(tab)
+  wait(4200ms)
+  expect loudness() == 0.9
+  tab.hide()
+  wait(1m)
+  expect loudness() == 0.0
 }
