@@ -1,4 +1,4 @@
-import test_tabs { wait }
+import test_tabs { BrowserTab, wait }
 import ./helpers { fly_to_the_end, start_flight }
 
 type Ear {}
@@ -54,13 +54,28 @@ test "the sound stays off after a reload, until M turns it on" with test_tabs {
   expect tab.attribute("Mute", "aria-pressed") == "false"
 }
 
-test "the splash doesn't go on in a hidden tab" with test_tabs, Audio = Ear {} {
-  set_time_limit(240s)
-  tab = start_flight()
-  fly_to_the_end(tab)
-  wait(4200ms)
-  expect loudness() == 0.9
+fn is_silent_when_hidden(tab: BrowserTab) -> Bool {
   tab.hide()
   wait(1m)
-  expect loudness() == 0.0
+  is_silent = loudness() == 0.0
+  tab.show()
+  is_silent
+}
+
+test "a hidden tab is silent, whenever it's left" with test_tabs, Audio = Ear {} {
+  set_time_limit(240s)
+  tab = start_flight()
+  expect is_silent_when_hidden(tab)
+  tab.click("Resume")
+  fly_to_the_end(tab)
+
+  // This tries every frame from the parachutes to the deck.
+  var has_splashed = false
+  while not tab.is_visible("Fly it again") {
+    wait(200ms)
+    if loudness() == 0.9 { has_splashed = true }
+    expect is_silent_when_hidden(tab)
+  }
+
+  expect has_splashed and loudness() == 0.0
 }
