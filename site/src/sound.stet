@@ -14,8 +14,18 @@ pub fn wake() { Audio.wake() }
 
 pub fn toggle() { @setting.set(not @is_muted) }
 
+// A hidden tab gets no frames, so a noise that's ended by the game's clock would go on and on.
+var is_hidden = false
+
+task watch_visibility {
+  loop {
+    await Window.wait_for(["visibilitychange"])
+    @is_hidden = not Window.is_visible()
+  }
+}
+
 live rush = match game.phase {
-  _ if @is_muted => 0.0
+  _ if @is_muted or @is_hidden => 0.0
   :flying => F64(game.flight.fire()) / 160.0
   :descending if 0.0 < game.seconds_since_fire - seconds_to_splash < 0.5 => 0.9
   else => 0.0
