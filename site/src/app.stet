@@ -13,7 +13,12 @@ import ./views/recovery { Recovery }
 with Audio = WebAudio {}
 
 view Page() {
-  <main class="dark" on.keydown={keys.press(event)} on.keyup={steering.release_key(event)} on.pointerup={steering.note_lift(event)}>
+  <main
+    class="dark"
+    on.keydown={keys.press(event)}
+    on.keyup={steering.release_key(event)}
+    on.pointerup={steering.note_lift(event)}
+  >
     <Backdrop/>
     match game.phase {
       :briefing => <Briefing/>

@@ -91,6 +91,12 @@ pub fn Flight.advance(edit self) {
   // A tile never regains thickness.
   claim is_no_thicker(@shield, old @shield)
 
+  // The peak that's shown on deck is the hottest that a tile has been, before or after its coolant.
+  claim old @has_landed() or every id, tile in @shield.tiles {
+    hottest = max((old self).scorched_shield().tiles[id].temperature, tile.temperature)
+    tile.peak == max(old @shield.tiles[id].peak, hottest)
+  }
+
   // A crack gets no nearer to sealing in a tick that chars its tile.
   claim every id, tile in @shield.tiles {
     if tile.thickness < old @shield.tiles[id].thickness { is_unmended(tile, old @shield.tiles[id]) }

@@ -2,7 +2,9 @@
 import ./honeycomb { Bay, TileId, centers, neighbors, tile_count }
 import ./pipes { Pipe, feeder, is_in_flow_order, tile_upstream }
 import ./point { Point }
-import ./tile { Tile, charring_point, coolant_after_meeting, is_uncooled, tile_after_meeting }
+import ./tile {
+  Tile, charring_point, coolant_after_meeting, has_true_peak, is_uncooled, tile_after_meeting,
+}
 import ./units { Temperature, degree }
 
 pub const hot_spot_radius = 2600
@@ -24,6 +26,7 @@ pub fn Shield.burn(edit self, hot_spot: Point, heat: Temperature) {
   claim is_no_thicker(self, old self)
   claim every id, tile in @tiles {
     tile.condition == old @tiles[id].condition
+      and has_true_peak(tile, old @tiles[id])
       and if tile.thickness < old @tiles[id].thickness { tile.temperature > charring_point }
   }
 
@@ -74,6 +77,7 @@ pub fn Shield.cool(edit self, running: [Pipe]) -> List<Temperature?> {
   proved require is_in_flow_order(running)
   claim every id, tile in @tiles {
     tile.thickness == old @tiles[id].thickness
+      and has_true_peak(tile, old @tiles[id])
       and if old @tiles[id].temperature > charring_point {
         tile.condition == old @tiles[id].condition
       }

@@ -24,7 +24,6 @@ pub type Tile {
   pub readonly peak: Temperature = resting_temperature,
   pub readonly condition: Condition = :sound,
 }
-  // The peak that's shown on deck is never less than the tile has been.
   claim @temperature <= @peak
 
 pub fn Tile.new() -> Tile { Tile {} }
@@ -33,10 +32,16 @@ pub fn Tile.is_burned_through(self) -> Bool { @thickness == 0 }
 
 pub fn Tile.is_cracked(self) -> Bool { @condition is :cracked(_) and not @is_burned_through() }
 
+// Its peak has changed only by rising to its temperature.
+pub spec fn has_true_peak(now: Tile, earlier: Tile) -> Bool {
+  now.peak == max(earlier.peak, now.temperature)
+}
+
 // Takes one tick's heat. Some of it radiates away, and a tile that's hot enough sheds more by
 // charring. A cracked tile crumbles three times as fast.
 pub fn Tile.burn(edit self, heat: Temperature) {
   claim @thickness <= old @thickness
+  claim has_true_peak(self, old self)
 
   var temperature = @temperature + heat - (@temperature - resting_temperature) / radiation_lag
   excess = temperature - charring_point
@@ -63,6 +68,7 @@ pub spec fn coolant_after_meeting(tile: Temperature, coolant: Temperature) -> Te
 // crack, as long as the tile isn't charring.
 pub fn Tile.cool(edit self, coolant: Temperature) -> Temperature {
   claim @thickness == old @thickness
+  claim has_true_peak(self, old self)
   claim @temperature == tile_after_meeting(old @temperature, coolant)
   claim result == coolant_after_meeting(old @temperature, coolant)
   claim (@condition != old @condition)
