@@ -1,5 +1,5 @@
 // The cabin behind the shield, whose air warms all the crates at once.
-import ./crate { Crate, is_fairly_judged, room_temperature }
+import ./crate { Crate, has_followed, is_fairly_judged, room_temperature }
 import ./shield { Shield, tank_temperature }
 import ./units { Temperature, degree, ticks_per_second, whole_degrees }
 
@@ -51,6 +51,12 @@ pub fn Cabin.warm(edit self, shield: Shield, spill: Temperature) {
   claim @crates.size == old @crates.size
   claim every i, crate in @crates { is_fairly_judged(crate, old @crates[i]) }
   claim @air >= air_left_alone(old self) + spill
+
+  // Nothing warms a crate but the air, and what leaks through the tiles of its own bay.
+  claim every i, crate in @crates {
+    leak = crate.bay.tiles.sum(id => shield.tiles[id].leak()) / 3
+    has_followed(crate, old @crates[i], @air + leak / bay_insulation)
+  }
 
   @air += spill + (room_temperature + shield.average_leak() / air_insulation - @air) / air_lag
   if @shorted_for > 0 {

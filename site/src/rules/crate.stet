@@ -46,9 +46,16 @@ pub spec fn is_fairly_judged(now: Crate, earlier: Crate) -> Bool {
     and now.is_lost == (earlier.is_lost or whole_degrees(now.temperature) > now.kind.limit)
 }
 
+// It has moved toward the temperature around it, if that differs by a degree, and never past it.
+pub spec fn has_followed(now: Crate, earlier: Crate, surroundings: Temperature) -> Bool {
+  (from, to) = (earlier.temperature, now.temperature)
+  min(from, surroundings) <= to <= max(from, surroundings)
+    and if (surroundings - from).abs() >= degree { to != from }
+}
+
 pub fn Crate.soak(edit self, surroundings: Temperature) {
   claim is_fairly_judged(self, old self)
-  claim min(old @temperature, surroundings) <= @temperature <= max(old @temperature, surroundings)
+  claim has_followed(self, old self, surroundings)
 
   @temperature += (surroundings - @temperature) / insulation_lag
   @peak = max(@peak, @temperature)
