@@ -4,6 +4,7 @@ import ./pipes { Pipe, feeder, is_in_flow_order, tile_upstream }
 import ./point { Point }
 import ./tile {
   Tile, charring_point, coolant_after_meeting, has_true_peak, is_uncooled, tile_after_meeting,
+  tile_left_alone,
 }
 import ./units { Temperature, degree }
 
@@ -21,6 +22,17 @@ pub spec fn is_no_thicker(now: Shield, earlier: Shield) -> Bool {
   every id in 0..tile_count { now.tiles[id].thickness <= earlier.tiles[id].thickness }
 }
 
+// The tile has radiated, and traded heat with its neighbors. Beyond that, it has gained no more
+// than the fire gave, and lost nothing unless it's charring.
+spec fn is_heat_accounted_for(tile: Tile, earlier: Shield, id: TileId, heat: Temperature) -> Bool {
+  start = earlier.tiles[id].temperature
+  sideways = neighbors[id].sum(other => (earlier.tiles[other].temperature - start) / spreading_lag)
+  gain = tile.temperature - tile_left_alone(earlier.tiles[id]) - sideways
+  if heat >= 0 {
+    gain <= heat and (gain >= 0 or tile.temperature > charring_point)
+  }
+}
+
 // One tick of fire, which gives `heat` to a tile at the very middle of the hot spot.
 pub fn Shield.burn(edit self, hot_spot: Point, heat: Temperature) {
   claim is_no_thicker(self, old self)
@@ -30,9 +42,13 @@ pub fn Shield.burn(edit self, hot_spot: Point, heat: Temperature) {
       and if tile.thickness < old @tiles[id].thickness { tile.temperature > charring_point }
   }
 
+  claim every id in 0..tile_count { is_heat_accounted_for(@tiles[id], old self, id, heat) }
+
   // What spreads is worked out first, so that the order of the tiles makes no difference.
   spread = List.filled_by(tile_count, id => @heat_from_neighbors(id))
   for id in 0..tile_count {
+    invariant every done in 0..id { is_heat_accounted_for(@tiles[done], old self, done, heat) }
+
     @tiles[id].burn(spread[id] + heat * exposure(centers[id], hot_spot) / 100)
   }
 }
@@ -43,6 +59,8 @@ fn Shield.heat_from_neighbors(self, id: TileId) -> Temperature {
 
 // The percentage of the fire that a place gets. Outside the hot spot it's an even 20.
 fn exposure(place: Point, hot_spot: Point) -> Int {
+  claim 20 <= result <= 100
+
   nearness = max(100 - 100 * place.squared_distance(hot_spot) / hot_spot_radius.pow(2), 0)
   20 + 80 * nearness * nearness / 10_000
 }

@@ -37,6 +37,11 @@ pub spec fn has_true_peak(now: Tile, earlier: Tile) -> Bool {
   now.peak == max(earlier.peak, now.temperature)
 }
 
+// Its temperature after a tick in which it only radiates.
+pub spec fn tile_left_alone(tile: Tile) -> Temperature {
+  tile.temperature - (tile.temperature - resting_temperature) / radiation_lag
+}
+
 // Takes one tick's heat. Some of it radiates away, and a tile that's hot enough sheds more by
 // charring. A cracked tile crumbles three times as fast.
 pub fn Tile.burn(edit self, heat: Temperature) {
