@@ -1,4 +1,4 @@
-import test_tabs { BrowserTab, css, wait }
+import test_tabs { BrowserTab, css, open_tab, wait }
 import ../helpers { color_at, fly_to_the_end, land_after_circling, point_at, start_flight }
 import ../rules/flight { Flight }
 import ../rules/point { Point }
@@ -88,4 +88,18 @@ test "a crate whose peak reads just its limit is saved, and one a hair past it i
 
   for label in ["Living", "Medical", "Science", "Hardware"] { tab.click("Open the {label} crate") }
   expect tab.texts(css(".unpacking p b")) == ["4 of 6 survived."]
+}
+
+test "a flight with no number keeps its stowage when it's flown again, and a new one doesn't" {
+  set_time_limit(240s)
+  tab = open_tab("/")
+  tab.set_frame_rate(5)
+  wait(400ms)
+  tab.click("Begin reentry")
+  stowage = tab.texts(css(".cargo small"))
+  fly_to_the_end(tab)
+  for button in ["Skip", "Fly it again"] { tab.click(button) }
+  expect tab.texts(css(".cargo small")) == stowage
+  for button in ["Pause", "Missions", "Begin reentry"] { tab.click(button) }
+  expect tab.texts(css(".cargo small")) != stowage
 }
