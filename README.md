@@ -10,15 +10,26 @@ It's written in Stet, whose pages are experimental. It has been tried only in Ch
     stet prove
     stet test           # the page tests need Chromium
 
+## Open questions for the owner
+
+- **Should circling win?** Going steadily round the dotted ring with the chiller on, and heeding no
+  alert, saves all six crates on most flights of Milk Run, and on a rare one of Lunar Skip, such as
+  flight 72. Less coolant or a fiercer fire would curb it, but make it harder for beginners too.
+- **Should a flight outlast a reload?** Only the best landings and the mute setting are saved. A
+  reload, Start over or Missions ends the flight without asking. The page could ask first.
+
 ## How to play
 
 - **Drag the fire**, or use the arrow keys. A tile shrinks as it chars, and a thin one lets heat
   through to the crate behind it. Holes heat the cabin, and so does fire outside the dotted ring.
+  If two fingers are on the shield, the later one steers.
 - **Press a valve**, or the key that's written on it. Mains A, B and C each feed two numbered
   branches, and 0 chills the cabin. Each running pipe spends five units in a second of flight.
 - **A crack** seals after six seconds of coolant while its tile isn't charring. **A stuck valve**
   comes free after forty seconds, and each press takes five off that.
 - **P** pauses and shows the help, and **M** mutes. The nine minutes pass in three, or choose 1× or 6×.
+- **Alarms** that you can act on are listed ahead of advice.
+- For half a second after a press starts or resumes the flight, another in the same place is ignored.
 
 There are three missions, and the browser remembers your best landing on each. The stowage and the
 troubles differ each time, unless you fly it again, or add a number to the address, as in `?flight=7`.
@@ -28,18 +39,23 @@ troubles differ each time, unless you fly it again, or add a number to the addre
 These hold for every tick of a flight, however it's steered and whichever valves are pressed. The
 claims are in site/src/rules/flight.stet and the files that it imports.
 
-- **A tile never regains thickness.** Nor is it ever hotter than its recorded peak.
+- **A tile never regains thickness.** Its recorded peak is the hottest that it has been, and a crack
+  in it gets no nearer to sealing in a tick that thins it.
 - **Coolant spent plus coolant left equals the whole number of units at the start.** None comes
   back. Every pipe with an open path runs while there's coolant to spare, and no other does. A whole
   tick costs exactly one unit for each pipe that ran, and so nothing while every path is shut.
 - **A crate is lost when its own temperature passes its limit, and never otherwise.** That's judged
   in the whole degrees that its gauge is given. It starts safe, and once it's lost it stays lost.
   There's always one crate of each kind, and its peak rises only to a temperature that it has reached.
+  Its temperature moves toward the air's plus a share of its own bay's leak, and never past that.
 - **A closed pipe cools nothing beyond it.** Each tile beyond a closed valve ends the tick at just
   the temperature and thickness that it would have with no coolant in that tick, and a crack in it
   gets no nearer to sealing. It still trades heat with its neighbors. With an empty tank, that's so
   of every tile.
-- **The cabin is chilled only while the chiller runs.** Otherwise its air and crates end the tick
+- **Heat spreads sideways.** Before any coolant reaches it, each tile radiates and trades heat with
+  its neighbors. Beyond that, it gains no more than the hot spot gives, and loses none unless it's
+  charring.
+ only while the chiller runs.** Otherwise its air and crates end the tick
   just as the heat leaves them, and the air cools no faster than it would with no fire at all.
 - **Only a press opens or shuts a valve.** They all start shut. A press turns its own valve, unless
   that's stuck, and leaves the others alone.
@@ -48,32 +64,37 @@ claims are in site/src/rules/flight.stet and the files that it imports.
   and if the tile was at least a degree hotter, it gets cooler and the coolant gets warmer.
 
 Steering changes only the aim, and a press only the valve. After the landing, a tick changes nothing.
+No urgent alert is listed after one that can wait, though which alerts are raised is only tested.
 
 ### Where the proofs stop
 
 - They cover calls that return. An overflow or a bad index is caught at run time, wherever the
   compiler hasn't ruled it out. A test flies generated moves down to the landing, to look for one.
-- They take the map as given: which tiles each pipe runs under, and which main feeds it.
+- They take the map as given: which tiles touch, which of them each pipe runs under, and which main
+  feeds it. So too the fire's strength, which they take not to be negative, and when the flight lands.
 - "With no coolant" means what `Shield.burn` does, and "as the heat leaves them" means what
-  `Cabin.warm` does. Neither is given the valves or the tank, but their sums are only tested.
+  `Cabin.warm` does. Neither is given the valves or the tank. Within the bounds above, their sums are
+  only tested: the hot spot's shape, how fast a tile chars or leaks, and how fast the air or a
+  crate warms.
 - They end at the `Flight`. No claim says what the page shows, or which valve a control presses.
 
 ## What's only tested
 
 - The map of the pipes and the crates' bays.
-- That an open pipe spares its tiles from wear, and that heat spreads sideways.
+- That an open pipe spares its tiles from wear.
 - How heat reaches the cabin and a crate, how long cracks and stuck valves last, and the alarms and
   records.
 - The balance, on eight flights of each mission. An autopilot saves at least four crates and
   sometimes all six, but never all six by its steering alone or its valves alone. Doing nothing
   saves none. Steady circling with the chiller on, tried in 32 ways, never saves all six on Lunar
   Skip or Mars Express. **It does win Milk Run,** on seven flights of the eight if it follows the
-  dotted ring. Whether the first mission should be that easy is an open question.
+  dotted ring. Other flights can differ: the autopilot saves only three on flight 75 of Mars Express.
 - All that the page shows and does. Page tests work it by mouse, touch and keys, and read back its
   figures and sample pixels of the shield. They read a crate's gauge, and its fate on deck, both at
   its limit and a hair past it.
 
-The flames, the sky and the parachutes were checked only by eye. No test hears the sound.
+The flames, the sky and the parachutes were checked only by eye. Tests check when the roar and the
+tunes of the flight are asked for, but not how they sound.
 
 ## The code
 

@@ -45,7 +45,7 @@ fn circle(edit flight: Flight, radius: F64, ticks_per_radian: Int, is_chilled: B
   flight.advance()
 }
 
-test "circling with the chiller on never saves everything on the harder missions" {
+test "circling with the chiller on wins none of these flights of the harder missions" {
   set_time_limit(240s)
   (radius, ticks_per_radian) = (F64(3400 + 200 * each(0..8)), each(22, 26, -26, 40))
   saved = results(
