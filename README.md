@@ -10,14 +10,6 @@ It's written in Stet, whose pages are experimental. It has been tried only in Ch
     stet prove
     stet test           # the page tests need Chromium
 
-## Open questions for the owner
-
-- **Should circling win?** Going steadily round the dotted ring with the chiller on, and heeding no
-  alert, saves all six crates on most flights of Milk Run, and on a rare one of Lunar Skip, such as
-  flight 72. Less coolant or a fiercer fire would curb it, but make it harder for beginners too.
-- **Should a flight outlast a reload?** Only the best landings and the mute setting are saved. A
-  reload, Start over or Missions ends the flight without asking. The page could ask first.
-
 ## How to play
 
 - **Drag the fire**, or use the arrow keys. A tile shrinks as it chars, and a thin one lets heat
@@ -33,6 +25,33 @@ It's written in Stet, whose pages are experimental. It has been tried only in Ch
 
 There are three missions, and the browser remembers your best landing on each. The stowage and the
 troubles differ each time, unless you fly it again, or add a number to the address, as in `?flight=7`.
+
+## The flight recorder
+
+- **An opened lost crate says when it was lost, and why.** The cause is "cabin air" if, in that tick,
+  the air's rise above 18° was more than the crate's own bay added. Otherwise, and so in a tie, it's
+  "heat through its tiles".
+- **Watch the flight**, on deck, opens a replay, stopped at 9:00. Its button, or **P**, starts and
+  stops it. It stops at 0:00, from where it plays again from 9:00, and when the tab is hidden. It's
+  silent, and its pace starts as the flight's but doesn't change that. Watching changes nothing:
+  not the landing, the deck or a best.
+- **The timeline** goes to the second that's under the mouse or the finger. **Left** and **Right**, or
+  the buttons beside Play, step one second, and with Shift the keys step one tick, a fifth of that.
+  **Home** and **End** go to the ends. A replay that was playing plays on from there.
+- **Marks** show each crack, stuck valve and short circuit, the first hole, the dry tank and each
+  loss. Choosing one stops the replay just after its tick, and names it.
+- **Take over here** starts a practice flight from any moment before 0:00. It starts paused, and as in
+  any pause, the controls work once you resume. Practice never changes a best, and has a replay of
+  its own from 9:00. Start over and Fly it again begin a real flight.
+- **A moment is the flight just as a tick left it.** A move made before the next tick is a later
+  move, which shows in the next moment, and which taking over drops.
+
+## Settled by the owner
+
+- **Circling may win.** Going steadily round the dotted ring with the chiller on saves all six crates
+  on most flights of Milk Run, and on a rare one of Lunar Skip, such as flight 72. The balance stays.
+- **A flight and its recording don't outlast a reload, Start over or Missions,** and none of those asks
+  first. Only the best landings and the mute setting are saved.
 
 ## What's proved
 
@@ -55,7 +74,7 @@ claims are in site/src/rules/flight.stet and the files that it imports.
 - **Heat spreads sideways.** Before any coolant reaches it, each tile radiates and trades heat with
   its neighbors. Beyond that, it gains no more than the hot spot gives, and loses none unless it's
   charring.
- only while the chiller runs.** Otherwise its air and crates end the tick
+- **The cabin is chilled only while the chiller runs.** Otherwise its air and crates end the tick
   just as the heat leaves them, and the air cools no faster than it would with no fire at all.
 - **Only a press opens or shuts a valve.** They all start shut. A press turns its own valve, unless
   that's stuck, and leaves the others alone.
