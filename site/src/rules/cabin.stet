@@ -1,5 +1,5 @@
 // The cabin behind the shield, whose air warms all the crates at once.
-import ./crate { Crate, has_followed, is_fairly_judged, room_temperature }
+import ./crate { Crate, has_followed, is_fairly_blamed, is_fairly_judged, room_temperature }
 import ./shield { Shield, tank_temperature }
 import ./units { Temperature, degree, ticks_per_second, whole_degrees }
 
@@ -58,6 +58,12 @@ pub fn Cabin.warm(edit self, shield: Shield, spill: Temperature) {
     has_followed(crate, old @crates[i], @air + leak / bay_insulation)
   }
 
+  // A loss is put down to whichever of those two added more.
+  claim every i, crate in @crates {
+    leak = crate.bay.tiles.sum(id => shield.tiles[id].leak()) / 3
+    is_fairly_blamed(crate, old @crates[i], @air, leak / bay_insulation)
+  }
+
   @air += spill + (room_temperature + shield.average_leak() / air_insulation - @air) / air_lag
   if @shorted_for > 0 {
     @air += short_circuit_heat
@@ -65,6 +71,6 @@ pub fn Cabin.warm(edit self, shield: Shield, spill: Temperature) {
   }
 
   for edit crate in @crates {
-    crate.soak(@air + shield.leak_into(crate.bay) / bay_insulation)
+    crate.soak(@air, shield.leak_into(crate.bay) / bay_insulation)
   }
 }

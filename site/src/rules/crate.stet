@@ -20,16 +20,23 @@ pub table Kind | label: Str | limit: Int {
   hardware     | "Hardware" | 125
 }
 
+pub table Cause | label: Str {
+  cabin_air     | "cabin air"
+  own_tiles     | "heat through its tiles"
+}
+
 pub type Crate {
   pub readonly kind: Kind,
   pub readonly bay: Bay,
   pub readonly temperature: Temperature = room_temperature,
   pub readonly peak: Temperature = room_temperature,
   pub readonly is_lost: Bool = false,
+  pub readonly lost_to: Cause? = none,
 }
   // The two figures that the player is shown always explain the crate's fate.
   claim @is_lost == (whole_degrees(@peak) > @kind.limit)
   claim @temperature <= @peak
+  claim @is_lost == (@lost_to is not none)
 
 pub fn Crate.new(kind: Kind, bay: Bay) -> Crate {
   claim not result.is_lost
@@ -53,13 +60,33 @@ pub spec fn has_followed(now: Crate, earlier: Crate, surroundings: Temperature) 
     and if (surroundings - from).abs() >= degree { to != from }
 }
 
-pub fn Crate.soak(edit self, surroundings: Temperature) {
-  claim is_fairly_judged(self, old self)
-  claim has_followed(self, old self, surroundings)
+// Its cause is settled in the tick that loses it. That's the air only if the air's rise above 18
+// degrees is more than its own bay added.
+pub spec fn is_fairly_blamed(
+  now: Crate,
+  earlier: Crate,
+  air: Temperature,
+  from_bay: Temperature,
+) -> Bool {
+  if now.is_lost and not earlier.is_lost {
+    (now.lost_to == Cause.cabin_air) == (air - 18 * degree > from_bay)
+  } else {
+    now.lost_to == earlier.lost_to
+  }
+}
 
-  @temperature += (surroundings - @temperature) / insulation_lag
+// `from_bay` is what the crate's own bay adds to the cabin's air around it.
+pub fn Crate.soak(edit self, air: Temperature, from_bay: Temperature) {
+  claim is_fairly_judged(self, old self)
+  claim has_followed(self, old self, air + from_bay)
+  claim is_fairly_blamed(self, old self, air, from_bay)
+
+  @temperature += (air + from_bay - @temperature) / insulation_lag
   @peak = max(@peak, @temperature)
-  if @temperature > @kind.limit * degree { @is_lost = true }
+  if not @is_lost and @temperature > @kind.limit * degree {
+    @is_lost = true
+    @lost_to = if air - room_temperature > from_bay { :cabin_air } else { :own_tiles }
+  }
 }
 
 pub fn Crate.is_in_danger(self) -> Bool {
