@@ -8,6 +8,7 @@ import ./rules/flight { Flight }
 import ./rules/mission { Mission }
 import ./rules/pipes { Pipe }
 import ./rules/point { Point }
+import ./rules/recording { Recording }
 import ./rules/records { Records, landing_of }
 import ./rules/units { ticks_per_second }
 
@@ -21,8 +22,12 @@ pub var phase = Phase.briefing
 pub var mission = Mission.orbit
 var seed = 0
 
-// During the briefing, this is a demonstration that the autopilot flies.
-pub var flight = demonstration()
+// The player's flight, and one that the autopilot flies behind the briefing.
+pub var recording = Recording(:orbit, 0)
+var demo = demonstration()
+
+// The flight that's on the screen.
+pub live flight = if @phase == :briefing { @demo } else { @recording.flight }
 pub live alerts = alerts_of(@flight)
 
 // How many seconds of the flight pass in each real one.
@@ -55,14 +60,14 @@ pub fn launch() {
 }
 
 pub fn start_over() {
-  @flight = Flight(@mission, @seed)
+  @recording = Recording(@mission, @seed)
   @ticks_owed = 0.0
   @seconds_since_fire = 0.0
   @phase = :flying
 }
 
 pub fn return_to_briefing() {
-  @flight = demonstration()
+  @demo = demonstration()
   @phase = :briefing
 }
 
@@ -94,11 +99,11 @@ task pause_when_away {
 pub fn set_pace(chosen: Int) { @pace = chosen }
 
 pub fn steer(aim: Point) {
-  if @phase == :flying { @flight.steer(aim) }
+  if @phase == :flying { @recording.steer(aim) }
 }
 
 pub fn press(pipe: Pipe) {
-  if @phase == :flying { @flight.press(pipe) }
+  if @phase == :flying { @recording.press(pipe) }
 }
 
 task keep_time {
@@ -113,11 +118,11 @@ task keep_time {
 fn pass_time(seconds: F64) {
   match @phase {
     :briefing => {
-      for _ in 0..ticks_in(seconds) { autopilot.fly_one_tick(edit @flight) }
-      if @flight.has_landed() { @flight = Flight(:orbit, 0) }
+      for _ in 0..ticks_in(seconds) { autopilot.fly_one_tick(edit @demo) }
+      if @demo.has_landed() { @demo = Flight(:orbit, 0) }
     }
     :flying => {
-      for _ in 0..ticks_in(seconds) { @flight.advance() }
+      for _ in 0..ticks_in(seconds) { @recording.advance() }
       if @flight.has_landed() { land() }
     }
     :descending => {
