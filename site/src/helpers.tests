@@ -1,4 +1,5 @@
 import test_tabs { BrowserTab, TestColor, css, open_tab, wait }
+import ./rules/crate { Kind }
 import ./rules/flight { Flight }
 import ./rules/point { Point }
 
@@ -62,6 +63,18 @@ pub fn fly_to_the_end(tab: BrowserTab) {
   tab.resize(480, 320)
   wait(90_200ms)
   tab.resize(1280, 800)
+}
+
+// Flies flight 7 without touching anything, and goes on deck.
+pub fn land_untouched() -> BrowserTab {
+  tab = start_flight()
+  fly_to_the_end(tab)
+  tab.click("Skip")
+  tab
+}
+
+pub fn open_every_crate(tab: BrowserTab) {
+  for kind in Kind.all { tab.click("Open the {kind.label} crate") }
 }
 
 // Seven places around the shield, none of which has a valve in the way.

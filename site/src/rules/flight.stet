@@ -192,7 +192,8 @@ fn Flight.circulate_coolant(edit self) {
   if @running.has(:cabin) { @cabin.chill() }
 }
 
-fn Flight.trouble_due(self) -> Trouble? {
+// The trouble that strikes as the latest tick ends.
+pub fn Flight.trouble_due(self) -> Trouble? {
   @incidents.first_where(incident => incident.tick == @tick)?.trouble
 }
 

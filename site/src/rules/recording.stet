@@ -3,6 +3,7 @@
 //
 // The moments themselves are kept, and not the moves. So a replay works nothing out again, and can
 // neither drift from the flight nor lag behind a drag.
+import ./crate { Kind }
 import ./flight { Flight }
 import ./mission { Mission }
 import ./pipes { Pipe }
@@ -42,4 +43,13 @@ pub fn Recording.advance(edit self) {
   if @flight.has_landed() { return }
   @flight.advance()
   @moments.push(@flight)
+}
+
+// The first moment at which a crate is lost, if there is one.
+pub fn Recording.lost_at(self, kind: Kind) -> Int? {
+  claim every tick, moment in @moments {
+    moment.cabin.crates[Int(kind)].is_lost == (result is some(first) and tick >= first)
+  }
+
+  @moments.find_where(moment => moment.cabin.crates[Int(kind)].is_lost)
 }

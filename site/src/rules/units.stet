@@ -32,6 +32,9 @@ pub fn clock_text(ticks: Int) -> Text {
   "{seconds / 60}:{(seconds % 60).zero_pad(2)}"
 }
 
+// What the countdown reads after this many ticks.
+pub fn countdown_text(tick: Int) -> Text { clock_text(flight_ticks - tick) }
+
 expect [whole_degrees(45_000), whole_degrees(45_001), whole_degrees(-1500)] == [45, 46, -1]
 expect [clock_text(flight_ticks), clock_text(1), clock_text(0)] == ["9:00", "0:01", "0:00"]
 expect [0, 1, 40_000_000].map(millimeters_text) == ["0.0 mm", "0.1 mm", "40.0 mm"]

@@ -2,13 +2,13 @@
 import ../game
 import ../rules/cabin { alarm_degrees }
 import ../rules/mission { Mission }
-import ../rules/units { clock_text, flight_ticks, whole_degrees }
+import ../rules/units { clock_text, countdown_text, flight_ticks, whole_degrees }
 import ./valves { ValveButton }
 
 pub view Countdown() {
   <div class="countdown">
     <p>
-      <strong role="timer">{clock_text(flight_ticks - game.flight.tick)}</strong>
+      <strong role="timer">{countdown_text(game.flight.tick)}</strong>
       <small>"of fire left"</small>
     </p>
     <FireProfile mission={game.flight.mission} tick={game.flight.tick}/>

@@ -1,5 +1,8 @@
 import test_tabs { BrowserTab, css, open_tab, wait }
-import ../helpers { color_at, fly_to_the_end, land_after_circling, point_at, start_flight }
+import ../helpers {
+  color_at, fly_to_the_end, land_after_circling, land_untouched, open_every_crate, point_at,
+  start_flight,
+}
 import ../rules/flight { Flight }
 import ../rules/point { Point }
 import ./contents { contents_of }
@@ -83,6 +86,7 @@ test "a crate whose peak reads just its limit is saved, and one a hair past it i
   for label in ["Food", "Personal"] { tab.click("Open the {label} crate") }
   expect tab.texts(css(".fate")) == ["Saved: peak 55°, limit 55°", "Lost: peak 81°, limit 80°"]
   expect tab.texts(css(".lost .fate")) == ["Lost: peak 81°, limit 80°"]
+  expect tab.count(css(".cause")) == 1 and tab.count(css(".lost .cause")) == 1
   expect tab.texts(css(".story"))
     == [contents_of(:orbit, :food).if_saved, contents_of(:orbit, :personal).if_lost]
 
@@ -102,4 +106,18 @@ test "a flight with no number keeps its stowage when it's flown again, and a new
   expect tab.texts(css(".cargo small")) == stowage
   for button in ["Pause", "Missions", "Begin reentry"] { tab.click(button) }
   expect tab.texts(css(".cargo small")) != stowage
+}
+
+test "an opened lost crate says when it was lost, and why" {
+  set_time_limit(480s)
+  tab = land_untouched()
+  expect tab.count(css(".cause")) == 0
+  open_every_crate(tab)
+  expect tab.texts(css(".cause")) == [
+    "Lost at 7:01 to heat through its tiles", "Lost at 6:45 to heat through its tiles",
+    "Lost at 5:49 to cabin air", "Lost at 5:35 to cabin air",
+    "Lost at 5:15 to cabin air", "Lost at 4:55 to cabin air",
+  ]
+  tab.click("Missions")
+  expect tab.texts(css(".best")) == ["Best: 0 of 6, with 3,600 coolant left"]
 }

@@ -23,7 +23,7 @@ p b { color: var(--ember); }
 .lost .picture { color: #7d6f6a; filter: none; transform: rotate(14deg) scaleY(0.8); }
 .story { color: #d5d2dc; }
 .fate { color: var(--safe); }
-.lost .fate { color: var(--alarm); }
+.lost .fate, .cause { color: var(--alarm); }
 
 /* The lid is made of planks, with a brace across them. */
 .lid {

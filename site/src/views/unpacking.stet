@@ -3,7 +3,7 @@ import icons { Icon }
 import ../game
 import ../inspection
 import ../rules/crate { Crate }
-import ../rules/units { whole_degrees }
+import ../rules/units { countdown_text, whole_degrees }
 import ./cargo { kind_icon }
 import ./contents { contents_of }
 
@@ -63,4 +63,7 @@ view Inside(crate: Crate) {
     if crate.is_lost { "Lost" } else { "Saved" }
     ": peak {whole_degrees(crate.peak)}°, limit {crate.kind.limit}°"
   </small>
+  if crate.lost_to is some(cause) and game.recording.lost_at(crate.kind) is some(tick) {
+    <small class="cause">"Lost at {countdown_text(tick)} to {cause.label}"</small>
+  }
 }

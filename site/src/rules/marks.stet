@@ -1,0 +1,48 @@
+// What went wrong in a flight, and when.
+import ./crate { Cause, Kind }
+import ./flight { Flight }
+import ./pipes { pipe_under }
+import ./plan { Trouble }
+import ./recording { Recording }
+
+pub type Mishap = trouble(Trouble) | first_hole | dry_tank | loss(Kind, Cause)
+
+// `tick` is the first moment that shows the mishap.
+pub data Mark { tick: Int, mishap: Mishap }
+
+// The earliest come first.
+pub fn marks_of(recording: Recording) -> List<Mark> {
+  var marks = List<Mark>()
+  for tick in 1..recording.moments.size {
+    for mishap in mishaps_between(recording.moments[tick - 1], recording.moments[tick]) {
+      marks.push(Mark { tick, mishap })
+    }
+  }
+
+  marks
+}
+
+fn mishaps_between(earlier: Flight, now: Flight) -> List<Mishap> {
+  var mishaps = List<Mishap>()
+  if now.trouble_due() is some(trouble) { mishaps.push(:trouble(trouble)) }
+  if earlier.shield.hole_count() == 0 and now.shield.hole_count() > 0 { mishaps.push(:first_hole) }
+  if earlier.plumbing.tank.left > 0 and now.plumbing.tank.left == 0 { mishaps.push(:dry_tank) }
+  for i, crate in now.cabin.crates {
+    if crate.lost_to is some(cause) and not earlier.cabin.crates[i].is_lost {
+      mishaps.push(:loss(crate.kind, cause))
+    }
+  }
+
+  mishaps
+}
+
+pub fn Mishap.title(self) -> Text {
+  match self {
+    :trouble(:crack(tile)) => "Crack on {pipe_under(tile)?.title() else "the hub"}"
+    :trouble(:jam(pipe)) => "{pipe.title()} stuck"
+    :trouble(:short_circuit) => "Short circuit"
+    :first_hole => "First hole"
+    :dry_tank => "Tank ran dry"
+    :loss(kind, _) => "{kind.label} lost"
+  }
+}

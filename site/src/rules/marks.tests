@@ -1,0 +1,45 @@
+import ./mission { Mission }
+import ./pipes { Pipe }
+import ./units { countdown_text }
+
+// Touches nothing, but for opening these valves after `tick` ticks.
+fn landed(mission: Mission, seed: Int, tick: Int = 0, opened: [Pipe] = []) -> Recording {
+  var recording = Recording(mission, seed)
+  for _ in 0..tick { recording.advance() }
+  for pipe in opened { recording.press(pipe) }
+  while not recording.flight.has_landed() { recording.advance() }
+  recording
+}
+
+fn titles(recording: Recording) -> List<Text> {
+  marks_of(recording).map(mark => "{countdown_text(mark.tick)} {mark.mishap.title()}")
+}
+
+test "an untouched flight 7 has twelve marks" {
+  recording = landed(:orbit, 7)
+  expect titles(recording) == [
+    "7:58 Crack on Main C", "7:09 First hole", "7:01 Living lost", "6:45 Food lost",
+    "6:37 Branch 6 stuck", "5:49 Medical lost", "5:35 Personal lost", "5:15 Science lost",
+    "4:56 Short circuit", "4:55 Hardware lost", "3:32 Crack on Branch 5", "2:38 Crack on Branch 5",
+  ]
+  expect recording.flight.cabin.crates.filter_map(crate => crate.lost_to)
+    == [:own_tiles, :own_tiles, :cabin_air, :cabin_air, :cabin_air, :cabin_air]
+}
+
+test "the tank is marked once, in the tick that spends its last unit" {
+  recording = landed(:orbit, 7, tick: 300, opened: [:main_a, :main_b, :main_c, :cabin])
+  expect marks_of(recording).filter(mark => mark.mishap == :dry_tank).map(mark => mark.tick)
+    == [300 + 3600 / 4]
+}
+
+test "every trouble has a mark, and so does each loss, at the time that the deck gives" {
+  set_time_limit(120s)
+  mission = each(Mission.all)
+  recording = landed(mission, each(0..8), opened: [:cabin])
+  marks = marks_of(recording)
+  expect marks.count(mark => mark.mishap is :trouble(_)) == mission.trouble_count
+  for kind in Kind.all {
+    losses = marks.filter(mark => mark.mishap is :loss(lost, _) and lost == kind)
+    expect losses.size <= 1 and losses.first()?.tick == recording.lost_at(kind)
+  }
+}
