@@ -33,7 +33,7 @@ canvas { position: absolute; inset: 0; width: 100%; height: 100%; }
   container-type: inline-size;
 }
 
-.pinned { position: absolute; translate: -50% -50%; --valve-size: max(5.4cqw, 30px); }
+.pinned { position: absolute; translate: -50% -50%; --valve-size: max(5.4cqw, var(--least-valve-size, 30px)); }
 
 h1, h2, h3, p { margin: 0; }
 h1 { font-family: var(--font-heading); font-weight: 700; letter-spacing: 0.02em; text-transform: uppercase; }

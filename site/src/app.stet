@@ -22,7 +22,7 @@ view Page() {
     <Backdrop/>
     match game.phase {
       :briefing => <Briefing/>
-      :flying | :paused => <Cockpit/>
+      :flying | :paused | :watching => <Cockpit/>
       :descending => <Descent/>
       :recovered => <Recovery/>
     }

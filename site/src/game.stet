@@ -2,6 +2,7 @@
 import router
 import storage
 import ./draw/vector { Vector }
+import ./replay
 import ./rules/alerts { alerts_of }
 import ./rules/autopilot
 import ./rules/flight { Flight }
@@ -16,7 +17,7 @@ import ./rules/units { ticks_per_second }
 const longest_frame_ms = 250.0
 const seconds_of_descent = 6.5
 
-pub type Phase = briefing | flying | paused | descending | recovered
+pub type Phase = briefing | flying | paused | descending | recovered | watching
 
 pub var phase = Phase.briefing
 pub var mission = Mission.orbit
@@ -27,17 +28,28 @@ pub var recording = Recording(:orbit, 0)
 var demo = demonstration()
 
 // The flight that's on the screen.
-pub live flight = if @phase == :briefing { @demo } else { @recording.flight }
+pub live flight = match @phase {
+  :briefing => @demo
+  :watching => @recording.moments[replay.tick]
+  else => @recording.flight
+}
+
 pub live alerts = alerts_of(@flight)
 
 // How many seconds of the flight pass in each real one.
 pub var pace = 3
 
 // The part of a tick that has passed since the last whole one.
-var ticks_owed = 0.0
+pub var ticks_owed = 0.0
 
 // The rules move the hot spot once a tick. This is where it is in between, so that it glides.
-pub live hot_spot = Vector.at(@flight.hot_spot).mix(Vector.at(@flight.next_hot_spot()), @ticks_owed)
+pub live hot_spot = Vector.at(@flight.hot_spot).mix(Vector.at(@next_hot_spot), @ticks_owed)
+
+live next_hot_spot = if @phase == :watching and not @flight.has_landed() {
+  @recording.moments[replay.tick + 1].hot_spot
+} else {
+  @flight.next_hot_spot()
+}
 
 pub var seconds_since_fire = 0.0
 
@@ -89,6 +101,18 @@ pub fn recover() {
   if @phase == :descending { @phase = :recovered }
 }
 
+pub fn watch() {
+  if @phase != :recovered { return }
+  replay.rewind()
+  replay.set_pace(@pace)
+  @ticks_owed = 0.0
+  @phase = :watching
+}
+
+pub fn return_to_deck() {
+  if @phase == :watching { @phase = :recovered }
+}
+
 task pause_when_away {
   loop {
     await Window.wait_for(["blur", "visibilitychange"])
@@ -118,24 +142,26 @@ task keep_time {
 fn pass_time(seconds: F64) {
   match @phase {
     :briefing => {
-      for _ in 0..ticks_in(seconds) { autopilot.fly_one_tick(edit @demo) }
+      for _ in 0..ticks_in(seconds, @pace) { autopilot.fly_one_tick(edit @demo) }
       if @demo.has_landed() { @demo = Flight(:orbit, 0) }
     }
     :flying => {
-      for _ in 0..ticks_in(seconds) { @recording.advance() }
+      for _ in 0..ticks_in(seconds, @pace) { @recording.advance() }
       if @flight.has_landed() { land() }
     }
     :descending => {
       @seconds_since_fire += seconds
       if @seconds_since_fire >= seconds_of_descent { recover() }
     }
+    :watching if replay.is_playing => replay.step(ticks_in(seconds, replay.pace))
+    :watching => @ticks_owed = 0.0
     :paused | :recovered => return
   }
 }
 
 // How many whole ticks are due after this much real time. The remainder is kept for the next frame.
-fn ticks_in(seconds: F64) -> Int {
-  @ticks_owed += seconds * F64(@pace * ticks_per_second)
+fn ticks_in(seconds: F64, speed: Int) -> Int {
+  @ticks_owed += seconds * F64(speed * ticks_per_second)
   due = @ticks_owed.floor()
   @ticks_owed -= due
   due.to_int() else panic("a frame is only a few ticks long")

@@ -57,6 +57,13 @@ pub fn is_aimed_at(tab: BrowserTab, place: Point) -> Bool {
   color_at(tab, place) == TestColor { r: 255, g: 255, b: 255, a: 255 }
 }
 
+pub fn open_valves(tab: BrowserTab) -> List<Text> { tab.texts(css(".valve[aria-pressed=true]")) }
+
+// All that the cockpit says about the flight.
+pub fn readings(tab: BrowserTab) -> List<Text> {
+  tab.texts(css("[role=timer], .gauge, .cargo li, [role=log] li, .valve.stuck")) + open_valves(tab)
+}
+
 // The window is small meanwhile, since that makes its frames quicker to paint.
 pub fn fly_to_the_end(tab: BrowserTab) {
   tab.click("6×")

@@ -11,8 +11,9 @@ pub var lens = Lens.scars
 pub var opened = Set<Kind>()
 pub live opened_crates = game.flight.cabin.crates.filter(crate => @opened.has(crate.kind))
 
+// The deck stays as it was while its flight is watched.
 task start_afresh {
-  restart on game.phase
+  restart on game.phase is :recovered | :watching
 
   @tile = 0
   @lens = :scars

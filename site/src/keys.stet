@@ -4,6 +4,7 @@ import ./game
 import ./rules/pipes { Pipe }
 import ./sound
 import ./steering
+import ./replay
 
 type Order = turn(Pipe) | pause | mute
 
@@ -25,6 +26,7 @@ pub fn press(event: KeyEvent) {
   if event.repeat { return }
   match @listener.press(event, @commands) else return {
     :turn(pipe) => game.press(pipe)
+    :pause if game.phase == :watching => replay.play_or_stop()
     :pause => if game.phase == :paused { game.resume() } else { game.pause() }
     :mute => sound.toggle()
   }

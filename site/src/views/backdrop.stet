@@ -10,6 +10,7 @@ import ../draw/splashdown { draw_splashdown }
 import ../draw/vector { Vector }
 import ../game
 import ../inspection
+import ../rules/units { ticks_per_second }
 
 // The sky and the flames cover the screen many times over. They're much quicker to paint with few
 // pixels, and the blur suits them.
@@ -34,11 +35,17 @@ fn animate(canvas: HTMLCanvasElement, layer: Layer) {
   loop {
     now = await Window.next_frame()
     is_still = game.phase == :paused or Window.matches_media("(prefers-reduced-motion: reduce)")
-    if not is_still { time = now / 1000.0 }
+    if not is_still { time = animation_time(now) }
     frame = fit_to_stage(pen, layer, time) else continue
     frame.clear(pen)
     paint(pen, frame, layer)
   }
+}
+
+// In a replay the flames follow the flight's clock, as if at 3×, so a moment always looks the same.
+fn animation_time(now: F64) -> F64 {
+  if game.phase != :watching { return now / 1000.0 }
+  (F64(game.flight.tick) + game.ticks_owed) / F64(3 * ticks_per_second)
 }
 
 fn paint(pen: Pen, frame: Frame, layer: Layer) {

@@ -1,15 +1,17 @@
 // The screen on which the capsule is flown.
 import icons { Icon }
 import ../game
+import ../replay
 import ../sound
 import ../steering
 import ./alert_list { AlertList }
 import ./cargo { CargoGauges, CrateMarkers }
 import ./instruments { CabinGauge, CoolantGauge, Countdown }
+import ./recorder { PlayButtons, Recorder }
 import ./valves { ShieldValves }
 
 pub view Cockpit() {
-  <div class="screen cockpit">
+  <div class="screen cockpit" class.watching={game.phase == :watching}>
     <header class="panel"><h1>{game.flight.mission.title}</h1><Countdown/><Controls/></header>
     <div id="stage">
       <div
@@ -24,26 +26,36 @@ pub view Cockpit() {
     </div>
     <div class="left"><CoolantGauge/><CabinGauge/><AlertList/></div>
     <div class="right"><CargoGauges/></div>
+    if game.phase == :watching { <Recorder/> }
   </div>
 }
 
 view Controls() {
   <div class="controls">
-    <div class="segmented" role="group" aria-label="Speed">
-      for pace in [1, 3, 6] {
-        <button aria-pressed={game.pace == pace} on.click={game.set_pace(pace)}>"{pace}×"</button>
-      }
-    </div>
-    <button
-      class="ghost icon"
-      aria-label="Mute"
-      aria-pressed={sound.is_muted}
-      on.click={sound.toggle()}
-    >
-      <Icon name={if sound.is_muted { icons.volume_x } else { icons.volume_2 }}/>
-    </button>
-    <button class="ghost icon" aria-label="Pause" on.click={game.pause()}>
-      <Icon name={icons.pause}/>
-    </button>
+    if game.phase == :watching {
+      <Speed chosen={replay.pace} on.choose={replay.set_pace(value)}/>
+      <PlayButtons/>
+    } else {
+      <Speed chosen={game.pace} on.choose={game.set_pace(value)}/>
+      <button
+        class="ghost icon"
+        aria-label="Mute"
+        aria-pressed={sound.is_muted}
+        on.click={sound.toggle()}
+      >
+        <Icon name={if sound.is_muted { icons.volume_x } else { icons.volume_2 }}/>
+      </button>
+      <button class="ghost icon" aria-label="Pause" on.click={game.pause()}>
+        <Icon name={icons.pause}/>
+      </button>
+    }
+  </div>
+}
+
+view Speed(chosen: Int, on.choose: Int) {
+  <div class="segmented" role="group" aria-label="Speed">
+    for pace in [1, 3, 6] {
+      <button aria-pressed={pace == chosen} on.click={on.choose(pace)}>"{pace}×"</button>
+    }
   </div>
 }

@@ -17,7 +17,8 @@
   transition: scale 0.1s, box-shadow 0.2s;
 }
 
-.valve:hover { scale: 1.1; }
+.valve:enabled:hover { scale: 1.1; }
+.valve:disabled { opacity: 1; cursor: default; }
 
 .valve[aria-pressed="true"] {
   border-color: #fff;

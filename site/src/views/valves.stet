@@ -60,6 +60,7 @@ pub view ValveButton(pipe: Pipe) {
   <button
     class="plain valve"
     class.stuck={@valve.is_stuck()}
+    disabled={game.phase == :watching}
     aria-label={pipe.title()}
     aria-pressed={@valve.is_open}
     on.pointerdown={begin_press(event)}
