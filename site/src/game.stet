@@ -153,7 +153,7 @@ fn pass_time(seconds: F64) {
       @seconds_since_fire += seconds
       if @seconds_since_fire >= seconds_of_descent { recover() }
     }
-    :watching if replay.is_playing => replay.step(ticks_in(seconds, replay.pace))
+    :watching if replay.is_running => replay.step(ticks_in(seconds, replay.pace))
     :watching => @ticks_owed = 0.0
     :paused | :recovered => return
   }

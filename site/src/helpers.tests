@@ -1,4 +1,4 @@
-import test_tabs { BrowserTab, TestColor, css, open_tab, wait }
+import test_tabs { BrowserTab, TestColor, css, open_tab, role, wait }
 import ./rules/crate { Kind }
 import ./rules/flight { Flight }
 import ./rules/point { Point }
@@ -56,6 +56,8 @@ pub fn is_blazing(tab: BrowserTab, tile: Point) -> Bool {
 pub fn is_aimed_at(tab: BrowserTab, place: Point) -> Bool {
   color_at(tab, place) == TestColor { r: 255, g: 255, b: 255, a: 255 }
 }
+
+pub fn clock(tab: BrowserTab) -> Text { tab.texts(role(:timer))[0] }
 
 pub fn open_valves(tab: BrowserTab) -> List<Text> { tab.texts(css(".valve[aria-pressed=true]")) }
 

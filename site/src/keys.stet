@@ -20,7 +20,7 @@ fn valve_command(pipe: Pipe) -> Command<Order> {
 }
 
 pub fn press(event: KeyEvent) {
-  steering.hold_key(event)
+  if game.phase == :watching { replay.follow_key(event) } else { steering.hold_key(event) }
 
   // A key that's held down mustn't make its valve chatter.
   if event.repeat { return }

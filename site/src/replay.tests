@@ -1,9 +1,10 @@
-import test_tabs { BrowserTab, css, role, wait }
-import ./helpers { fly_to_the_end, land_untouched, open_valves, readings, start_flight }
+import test_tabs { css, wait }
+import ./helpers {
+  clock, fly_to_the_end, is_aimed_at, land_untouched, open_valves, point_at, readings, start_flight,
+}
+import ./rules/point { Point }
 
 with test_tabs
-
-fn clock(tab: BrowserTab) -> Text { tab.texts(role(:timer))[0] }
 
 test "a replay plays at each pace, and stops when it's told, when it's hidden and at the end" {
   set_time_limit(480s)
@@ -66,4 +67,72 @@ test "a replay shows what the flight showed, at whatever pace that was flown" {
     wait(1s)
     expect readings(tab) == flown
   }
+
+  for i, flown in reverse seen {
+    tab.type("Timeline", "{30 * (i + 1)}")
+    expect readings(tab) == flown
+  }
+}
+
+test "watching changes neither the flight, the deck nor the best landing" {
+  set_time_limit(480s)
+  tab = land_untouched()
+  for button in ["Open the Living crate", "Peak heat"] { tab.click(button) }
+  tab.press_in(css("#stage"), "right")
+  (deck, bests) = (tab.screen(), tab.stored(:local, "records"))
+  tab.click("Watch the flight")
+  tab.press("end")
+  expect tab.texts(css(".cabin strong")) == ["212°"]
+
+  tab.type("Timeline", "750")
+  expect clock(tab) == "6:30" and tab.texts(css(".cabin strong")) == ["41°"]
+  expect tab.texts(css(".reading"))
+    == ["112/45°", "96/55°", "28/65°", "28/80°", "28/100°", "28/125°"]
+  expect tab.is_visible("7 tiles burned through") and tab.is_visible("Branch 6 is stuck shut")
+
+  untouched = readings(tab)
+  for key in ["a", "up"] { tab.press_in("Play", key) }
+  valve = tab.bounding_box("Main A")
+  tab.finger_down(css("main"), valve.x + 12.0, valve.y + 12.0)
+  tab.finger_up()
+  point_at(tab, Point { x: 3600 })
+  tab.pointer_down()
+  point_at(tab, Point { x: -3600 })
+  tab.pointer_up()
+  wait(400ms)
+  expect readings(tab) == untouched and is_aimed_at(tab, Point {})
+
+  tab.click("Back to the deck")
+  expect tab.screen() == deck and tab.stored(:local, "records") == bests
+  expect tab.is_visible("Tile 6") and tab.attribute("Peak heat", "aria-pressed") == "true"
+  expect tab.texts(css(".fate")) == ["Lost: peak 738°, limit 45°"]
+  expect tab.texts(css(".flight-report dd"))[1] == "19"
+}
+
+test "each key steps once, wherever the focus is, and never past an end" {
+  set_time_limit(480s)
+  tab = land_untouched()
+  tab.click("Watch the flight")
+  steps = [
+    ("left", "9:00"), ("right", "8:59"), ("shift+left", "9:00"),
+    ("shift+right", "8:59"), ("end", "0:00"), ("right", "0:00"), ("left", "0:01"), ("home", "9:00"),
+  ]
+
+  for control in ["Play", "Timeline", "Back to the deck"] {
+    for (key, reading) in steps {
+      tab.press_in(control, key)
+      expect clock(tab) == reading
+    }
+  }
+
+  // The page leaves Alt+Right to the browser, which gives it to a slider that has the focus.
+  tab.press_in("Play", "alt+right")
+  expect clock(tab) == "9:00"
+
+  tab.key_down("right")
+  tab.key_repeat("right")
+  tab.click("Forward one second")
+  expect clock(tab) == "8:57"
+  tab.click("Back one second")
+  expect clock(tab) == "8:58"
 }
