@@ -1,6 +1,6 @@
-h2, p { display: flex; justify-content: space-between; align-items: baseline; }
+h2, p { display: flex; justify-content: space-between; align-items: baseline; gap: 5px; }
 ul { display: grid; gap: 14px; margin: 14px 0 0; padding: 0; list-style: none; }
-li { display: grid; grid-template-columns: auto 1fr; gap: 3px 12px; align-items: center; }
+li { display: grid; grid-template-columns: auto minmax(0, 1fr); gap: 3px 12px; align-items: center; }
 .reading { font-family: var(--font-figures); color: var(--tone, var(--ink)); }
 
 .marker {
@@ -27,12 +27,11 @@ li { display: grid; grid-template-columns: auto 1fr; gap: 3px 12px; align-items:
 @keyframes throb { to { scale: 1.22; } }
 
 @media (max-width: 1000px), (max-height: 620px) {
-  ul { gap: 7px 12px; margin-top: 6px; }
-  li { gap: 1px 7px; font-size: 0.8rem; }
-  li .marker { grid-row: span 2; font-size: 14px; }
-  li:not(.lost) small { display: none; }
+  ul { gap: 5px 12px; margin-top: 4px; }
+  li { gap: 1px 7px; font-size: 0.8rem; line-height: 1.1; white-space: nowrap; }
+  li .marker { font-size: 14px; }
 }
 
 @media (orientation: portrait) {
-  ul { grid-template-columns: 1fr 1fr; }
+  ul { grid-template-columns: repeat(2, minmax(0, 1fr)); }
 }
