@@ -61,4 +61,5 @@ dialog { background: #0e1020; color: var(--ink); }
 
 @media (orientation: portrait) {
   #stage { width: min(100%, max(100dvh - 440px, 300px)); }
+  .watching .cargo h2 { display: none; }
 }

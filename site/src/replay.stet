@@ -1,16 +1,20 @@
 // Where the replay is, and whether it's playing. Nothing here can change the recording.
+import ./rules/marks { Mark }
 import ./rules/units { flight_ticks, ticks_per_second }
 
 pub var tick = 0
 pub var is_playing = false
 pub var pace = 3
 
+// The mark that was chosen, until the replay leaves its moment. Two marks can share one.
+pub var mark: Mark? = none
+
 // The replay waits while the timeline is held, so that it doesn't run out from under a finger.
 var is_held = false
 pub live is_running = @is_playing and not @is_held
 
 pub fn rewind() {
-  @tick = 0
+  go_to(0)
   @is_playing = false
   @is_held = false
 }
@@ -28,7 +32,14 @@ pub fn go_to(moment: Int) {
   require 0 <= moment <= flight_ticks
 
   @tick = moment
+  if @mark?.tick != moment { @mark = none }
   if @tick == flight_ticks { @is_playing = false }
+}
+
+pub fn choose(chosen: Mark) {
+  go_to(chosen.tick)
+  @mark = chosen
+  @is_playing = false
 }
 
 // A step that would pass an end of the flight goes just to that end.

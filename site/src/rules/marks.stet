@@ -4,6 +4,7 @@ import ./flight { Flight }
 import ./pipes { pipe_under }
 import ./plan { Trouble }
 import ./recording { Recording }
+import ./units { countdown_text }
 
 pub type Mishap = trouble(Trouble) | first_hole | dry_tank | loss(Kind, Cause)
 
@@ -45,4 +46,9 @@ pub fn Mishap.title(self) -> Text {
     :dry_tank => "Tank ran dry"
     :loss(kind, _) => "{kind.label} lost"
   }
+}
+
+pub fn Mark.title(self) -> Text {
+  title = "{@mishap.title()} at {countdown_text(@tick)}"
+  if @mishap is :loss(_, cause) { "{title} to {cause.label}" } else { title }
 }

@@ -1,6 +1,5 @@
 import ./mission { Mission }
 import ./pipes { Pipe }
-import ./units { countdown_text }
 
 // Touches nothing, but for opening these valves after `tick` ticks.
 fn landed(mission: Mission, seed: Int, tick: Int = 0, opened: [Pipe] = []) -> Recording {

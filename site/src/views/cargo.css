@@ -1,5 +1,5 @@
 h2, p { display: flex; justify-content: space-between; align-items: baseline; gap: 5px; }
-ul { display: grid; gap: 14px; margin: 14px 0 0; padding: 0; list-style: none; }
+ul { display: grid; gap: var(--gauge-gap, 14px); margin: var(--gauge-gap, 14px) 0 0; padding: 0; list-style: none; }
 li { display: grid; grid-template-columns: auto minmax(0, 1fr); gap: 3px 12px; align-items: center; }
 .reading { font-family: var(--font-figures); color: var(--tone, var(--ink)); }
 

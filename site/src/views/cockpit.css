@@ -16,9 +16,10 @@ h1 { font-size: 1.5rem; white-space: nowrap; }
 .grip { position: absolute; inset: 0; cursor: grab; touch-action: none; }
 .grip:active { cursor: grabbing; }
 
-/* The shield gives up the room that the recorder needs. */
+/* The shield and the gauges give up the room that the recorder needs. */
 .watching { grid-template-areas: "top top top" "left stage right" "recorder recorder recorder"; }
 .watching #stage { width: min(100%, max(100dvh - 330px, 260px)); --least-valve-size: 24px; }
+.watching .right { --gauge-gap: 6px; line-height: 1.2; }
 .watching .grip { cursor: default; touch-action: auto; }
 
 @media (orientation: portrait) {
@@ -27,5 +28,5 @@ h1 { font-size: 1.5rem; white-space: nowrap; }
   h1 { display: none; }
   .left { display: grid; grid-template: auto 1fr / 1.15fr 1fr; }
   .watching { grid-template-areas: "top" "stage" "right" "left" "recorder"; }
-  .watching #stage { width: min(100%, max(100dvh - 540px, 240px)); }
+  .watching #stage { width: min(100%, max(100dvh - 555px, 240px)); }
 }

@@ -3,6 +3,7 @@ import icons { Icon }
 import ../game
 import ../replay
 import ../rules/units { countdown_text, flight_ticks, ticks_per_second }
+import ./mark_list { MarkList }
 
 pub view PlayButtons() {
   <button class="ghost icon" aria-label="Back one second" on.click={replay.step(-ticks_per_second)}>
@@ -28,7 +29,17 @@ pub view PlayButtons() {
 pub view Recorder() {
   <section class="panel recorder" aria-label="Flight recorder">
     <Timeline/>
-    <footer><button on.click={game.return_to_deck()}>"Back to the deck"</button></footer>
+    <MarkList/>
+    <footer>
+      <button on.click={game.return_to_deck()}>"Back to the deck"</button>
+      <p role="status">
+        if replay.mark is some(mark) {
+          <b>{mark.title()}</b>
+        } else {
+          "Choose a mark to see what went wrong."
+        }
+      </p>
+    </footer>
   </section>
 }
 

@@ -1,5 +1,5 @@
-import test_tabs { BrowserTab, wait }
-import ../helpers { clock, is_blazing, land_untouched }
+import test_tabs { BrowserTab, css, open_blank_tab, role, wait }
+import ../helpers { clock, fly_to_the_end, is_blazing, land_untouched }
 import ../rules/point { Point }
 
 with test_tabs
@@ -38,5 +38,65 @@ test "the timeline keeps up with a mouse or a finger, and a replay plays on once
     if is_touch { tab.finger_up() } else { tab.pointer_up() }
     wait(1s)
     expect clock(tab) == "8:48"
+  }
+}
+
+test "choosing a mark stops the replay just after its tick, and names it" {
+  set_time_limit(480s)
+  tab = land_untouched()
+  tab.click("Watch the flight")
+  expect tab.texts(css(".marks b")).join(" ")
+    == "7:58 7:09 7:01 6:45 6:37 5:49 5:35 5:15 4:56 4:55 3:32 2:38"
+  tab.resize(390, 800)
+  for (mark, reading) in [
+    ("First hole at 7:09", "7:09"),
+    ("Living lost at 7:01 to heat through its tiles", "7:01"),
+  ] {
+    tab.tap("Play")
+    tab.tap(mark)
+    wait(1s)
+    expect clock(tab) == reading and tab.texts(role(:status)) == [mark]
+  }
+
+  expect tab.texts(css(".lost .reading")) == ["46/45°"]
+  for key in ["shift+left", "left"] {
+    tab.tap("Living lost at 7:01 to heat through its tiles")
+    tab.press(key)
+    expect tab.count(css(".lost")) == 0
+    expect tab.texts(role(:status)) == ["Choose a mark to see what went wrong."]
+  }
+}
+
+test "a phone has room for the most marks that a flight can have, by finger and by keyboard" {
+  set_time_limit(480s)
+  tab = open_blank_tab()
+  tab.add_touch_screen()
+  tab.visit("/?flight=7")
+  tab.set_frame_rate(5)
+  tab.click(css(".mission", showing: "Mars Express"))
+  tab.click("Begin reentry")
+  for key in ["a", "b", "c", "0"] { tab.press(key) }
+  fly_to_the_end(tab)
+  tab.resize(390, 800)
+  for button in ["Skip", "Watch the flight"] { tab.tap(button) }
+  boxes = tab.bounding_boxes(css(".marks button"))
+  expect boxes.size == 13 + 6 + 2
+  var names = List<Text>()
+  for box in boxes {
+    expect box.width >= 24.0
+      and box.height >= 30.0
+      and boxes.count(other => other.overlaps(box)) == 1
+    tab.finger_down(css("main"), box.x + box.width / 2.0, box.y + box.height / 2.0)
+    tab.finger_up()
+    expect tab.bounding_box(css(".marks [aria-pressed=true]")) == box
+    expect tab.bounding_box(css("main")).height == 800.0
+      and not tab.overflows_horizontally(css(".screen"))
+    names.append(tab.texts(role(:status)))
+  }
+
+  tab.focus("Timeline")
+  for name in names {
+    for key in ["tab", "enter"] { tab.press(key) }
+    expect tab.texts(role(:status)) == [name]
   }
 }
