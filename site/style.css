@@ -48,6 +48,15 @@ small { color: var(--faint); font-size: 0.8rem; }
   text-transform: uppercase;
 }
 
+.tag {
+  padding: 2px 9px;
+  border: 1px solid;
+  border-radius: 99px;
+  background: #0e1020;
+  color: var(--coolant);
+  font: 700 0.8rem var(--font-sans);
+}
+
 dialog { background: #0e1020; color: var(--ink); }
 
 .in-danger { --tone: var(--alarm); }

@@ -92,8 +92,7 @@ pub fn resume() {
 }
 
 fn land() {
-  landing = landing_of(@flight)
-  @logbook.change(it => it.enter(landing))
+  if landing_of(@recording) is some(landing) { @logbook.change(it => it.enter(landing)) }
   @phase = :descending
 }
 
@@ -111,6 +110,16 @@ pub fn watch() {
 
 pub fn return_to_deck() {
   if @phase == :watching { @phase = :recovered }
+}
+
+pub live can_take_over = @phase == :watching and not @flight.has_landed()
+
+pub fn take_over() {
+  if not @can_take_over { return }
+  @recording.take_over(replay.tick)
+  @ticks_owed = 0.0
+  @seconds_since_fire = 0.0
+  @phase = :paused
 }
 
 task pause_when_away {

@@ -9,12 +9,17 @@ import ./mission { Mission }
 import ./pipes { Pipe }
 import ./point { Point }
 
-pub type Recording { pub readonly flight: Flight, pub readonly moments: List<Flight> }
+pub type Recording {
+  pub readonly flight: Flight,
+  pub readonly moments: List<Flight>,
+  pub readonly is_practice: Bool = false,
+}
   claim @moments.size == @flight.tick + 1
   claim every tick, moment in @moments { moment.tick == tick }
 
 pub fn Recording.new(mission: Mission, seed: Int) -> Recording {
   claim identical(result.moments[0], result.flight) and result.flight.tick == 0
+  claim not result.is_practice
 
   flight = Flight(mission, seed)
   Recording { flight, moments: [flight] }
@@ -40,9 +45,23 @@ pub fn Recording.advance(edit self) {
     identical(@moments, old @moments + [@flight])
   }
 
+  claim @is_practice == old @is_practice
+
   if @flight.has_landed() { return }
   @flight.advance()
   @moments.push(@flight)
+}
+
+// Goes back to a moment before the landing, to fly on from there as practice.
+pub fn Recording.take_over(edit self, tick: Size) {
+  require tick < @moments.size and not @moments[tick].has_landed()
+  claim @is_practice
+  claim identical(@flight, old @moments[tick])
+  claim every earlier in 0..=tick { identical(@moments[earlier], old @moments[earlier]) }
+
+  @moments.truncate(tick + 1)
+  @flight = @moments[tick]
+  @is_practice = true
 }
 
 // The first moment at which a crate is lost, if there is one.

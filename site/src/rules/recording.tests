@@ -48,3 +48,27 @@ test "each moment is what the same moves lead to" (
     expect recording.moments[tick] == flown_again(Flight(mission, seed), moves, tick)
   }
 }
+
+test "taking over keeps the past, drops the later moves, and meets the same troubles" (
+  mission: Mission,
+  seed: Int,
+  kept: List<Move>,
+  dropped: List<Move>,
+  fresh: List<Move>,
+) {
+  set_time_limit(240s)
+  var straight = Recording(mission, seed)
+  fly(edit straight, kept + [:wait(1)])
+  if straight.flight.has_landed() { return }
+
+  var practice = copy straight
+  fly(edit practice, dropped)
+  land(edit practice)
+  practice.take_over(straight.flight.tick)
+  fly(edit practice, fresh)
+  land(edit practice)
+
+  fly(edit straight, fresh)
+  land(edit straight)
+  expect practice == Recording { ..straight, is_practice: true }
+}

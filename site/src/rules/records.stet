@@ -1,12 +1,17 @@
 // The best landing on each mission.
 import json { Json }
-import ./flight { Flight }
 import ./mission { Mission }
+import ./recording { Recording }
 
 pub data Landing { mission: Mission, saved: Int, coolant_left: Int }
 pub Landing is Json
 
-pub fn landing_of(flight: Flight) -> Landing {
+// Practice never counts as a landing.
+pub fn landing_of(recording: Recording) -> Landing? {
+  claim (result is none) == recording.is_practice
+
+  if recording.is_practice { return none }
+  flight = recording.flight
   Landing {
     mission: flight.mission,
     saved: flight.cabin.saved_count(),

@@ -16,6 +16,10 @@ h1 { font-size: 1.5rem; white-space: nowrap; }
 .grip { position: absolute; inset: 0; cursor: grab; touch-action: none; }
 .grip:active { cursor: grabbing; }
 
+.tag { position: absolute; top: 0; pointer-events: none; }
+.practice { left: 0; }
+.replay { right: 0; }
+
 /* The shield and the gauges give up the room that the recorder needs. */
 .watching { grid-template-areas: "top top top" "left stage right" "recorder recorder recorder"; }
 .watching #stage { width: min(100%, max(100dvh - 330px, 260px)); --least-valve-size: 24px; }

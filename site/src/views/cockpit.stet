@@ -23,6 +23,8 @@ pub view Cockpit() {
       ></div>
       <CrateMarkers crates={game.flight.cabin.crates}/>
       <ShieldValves/>
+      if game.recording.is_practice { <span class="tag practice">"Practice"</span> }
+      if game.phase == :watching { <span class="tag replay">"Replay"</span> }
     </div>
     <div class="left"><CoolantGauge/><CabinGauge/><AlertList/></div>
     <div class="right"><CargoGauges/></div>

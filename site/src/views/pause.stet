@@ -3,12 +3,16 @@ import widgets/dialog
 import widgets/shortcuts { KeyCaps }
 import ../game
 import ../keys
+import ../rules/units { countdown_text }
 import ./briefing { Lessons }
 
 pub view PauseDialog() {
   <dialog.Dialog aria-label="Paused" on.close={game.resume()} on.keydown={keys.press(event)}>
     <div class="stack">
       <h2>"Paused"</h2>
+      if game.recording.is_practice {
+        <p>"Practice, at {countdown_text(game.flight.tick)}. It won't change your best landing."</p>
+      }
       <Lessons/>
       <p class="muted">
         "Coolant turns from blue to white to pink as it warms, so the end of a pipe gets the least help. "

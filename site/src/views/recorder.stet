@@ -39,6 +39,9 @@ pub view Recorder() {
           "Choose a mark to see what went wrong."
         }
       </p>
+      <button class="primary" disabled={not game.can_take_over} on.click={game.take_over()}>
+        "Take over here"
+      </button>
     </footer>
   </section>
 }

@@ -6,7 +6,8 @@
 }
 
 header { grid-area: top; display: flex; flex-wrap: wrap; align-items: center; gap: 8px; }
-h1 { margin-inline-end: auto; font-size: 1.5rem; }
+h1 { font-size: 1.5rem; }
+.choices { display: flex; flex-wrap: wrap; gap: inherit; margin-inline-start: auto; }
 #stage { border-radius: 50%; cursor: crosshair; }
 
 .reports { grid-area: reports; display: grid; align-content: start; gap: inherit; }
@@ -21,4 +22,6 @@ dd { margin: 0; font-weight: 600; font-variant-numeric: tabular-nums; white-spac
   .recovery { grid-template: "top" "stage" "reports" "crates" 1fr / minmax(0, 1fr); }
   .reports { grid-template-columns: 1fr 1fr; }
   h1 { font-size: 1.1rem; }
+  .choices { flex-grow: 1; }
+  .choices button { flex-grow: 1; padding-inline: 8px; }
 }

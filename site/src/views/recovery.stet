@@ -12,9 +12,12 @@ pub view Recovery() {
   <div class="screen recovery">
     <header class="panel">
       <h1>{game.flight.mission.title}</h1>
-      <button on.click={game.watch()}>"Watch the flight"</button>
-      <button on.click={game.start_over()}>"Fly it again"</button>
-      <button on.click={game.return_to_briefing()}>"Missions"</button>
+      if game.recording.is_practice { <span class="tag">"Practice"</span> }
+      <div class="choices">
+        <button on.click={game.watch()}>"Watch the flight"</button>
+        <button on.click={game.start_over()}>"Fly it again"</button>
+        <button on.click={game.return_to_briefing()}>"Missions"</button>
+      </div>
     </header>
     <div
       id="stage"
