@@ -100,3 +100,18 @@ test "a phone has room for the most marks that a flight can have, by finger and 
     expect tab.texts(role(:status)) == [name]
   }
 }
+
+// On a phone, the second click lands on a crate, or outside the pause dialog.
+test "a double click that leaves the replay neither opens a crate nor resumes the flight" {
+  set_time_limit(480s)
+  tab = land_untouched()
+  tab.resize(390, 800)
+  for button in ["Back to the deck", "Take over here"] {
+    tab.click("Watch the flight")
+    tab.double_click(button)
+    wait(1s)
+    expect tab.count(css(".fate")) == 0
+  }
+
+  expect tab.is_visible("Resume")
+}
