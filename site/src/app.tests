@@ -1,4 +1,4 @@
-import test_tabs { css, wait }
+import test_tabs { BrowserTab, css, wait }
 import ./helpers { color_at, is_blazing, start_flight }
 import ./rules/flight { Flight }
 import ./rules/point { Point }
@@ -20,6 +20,27 @@ test "a tile shrinks away from its edge as it chars" with test_tabs {
   expect color_at(tab, middle).r - color_at(tab, edge).r < 40
   wait(32s)
   expect color_at(tab, middle).r - color_at(tab, edge).r > 80
+}
+
+fn brightness(tab: BrowserTab, place: Point) -> Int {
+  color = color_at(tab, place)
+  (color.r + color.g + color.b) / 3
+}
+
+test "a shut pipe and the dotted ring each have a light core and a dark edge" with test_tabs {
+  set_time_limit(120s)
+  tab = start_flight()
+  for time in [1s, 20s] {
+    wait(time)
+
+    // These are on branch 1, and on the ring's leftmost dot.
+    for (core, edge) in [
+      (Point { x: 4100, y: -866 }, Point { x: 4100, y: -921 }),
+      (Point { x: -3800 }, Point { x: -3866 }),
+    ] {
+      expect brightness(tab, core) > 160 and brightness(tab, edge) < 50
+    }
+  }
 }
 
 test "each crate's marker is over the tiles that protect it" with test_tabs {

@@ -22,8 +22,10 @@ pub fn draw_pipes(pen: Pen, flight: Flight, time: F64) {
   for pipe in Pipe.all {
     pen.begin_path()
     for id in pipe.first..pipe.end { trace_bend(pen, pipe, id) }
-    stroke(pen, "#140a1470", if feeder(pipe) is none { 170.0 } else { 120.0 })
-    stroke(pen, "#d9d2e666", if feeder(pipe) is none { 90.0 } else { 44.0 })
+
+    // The dark edge shows on a glowing tile, and the gray core on a cold one.
+    stroke(pen, "#0d0810e6", if feeder(pipe) is none { 200.0 } else { 156.0 })
+    stroke(pen, "#a8a4ac", if feeder(pipe) is none { 100.0 } else { 64.0 })
   }
 
   for pipe in flight.running { draw_coolant(pen, flight, pipe, time) }

@@ -10,9 +10,10 @@ import ./vector { Vector }
 
 pub fn draw_sights(pen: Pen, flight: Flight, hot_spot: Vector) {
   trace_circle(pen, Vector {}, F64(safe_roll))
-  stroke_dashed(pen, if flight.overhang() > 0 { "#ffe9a8" } else { "#ffffff50" }, 44.0, [
-    1.0, 150.0,
-  ])
+  dots = [1.0, tau * F64(safe_roll) / 80.0 - 1.0]
+  (color, width) = if flight.overhang() > 0 { ("#ffd23c", 140.0) } else { ("#fff6e6", 96.0) }
+  stroke_dashed(pen, "#0d0810e6", width + 70.0, dots)
+  stroke_dashed(pen, color, width, dots)
 
   aim = Vector.at(flight.aim)
   trace_line(pen, [hot_spot, aim])
