@@ -165,6 +165,35 @@ pub fn Flight.advance(edit self) {
   if @trouble_due() is some(trouble) { @suffer(trouble) }
 }
 
+// No tick has passed, so at most the aim and the valves have changed.
+pub spec fn differs_only_by_moves(now: Flight, earlier: Flight) -> Bool {
+  (now.mission, now.tick, now.hot_spot) == (earlier.mission, earlier.tick, earlier.hot_spot)
+    and identical(now.shield, earlier.shield)
+    and identical(now.cabin, earlier.cabin)
+    and now.plumbing.tank == earlier.plumbing.tank
+    and has_same_troubles(now, earlier)
+}
+
+pub spec fn has_same_troubles(now: Flight, earlier: Flight) -> Bool {
+  identical(now.incidents, earlier.incidents)
+}
+
+// The brief's four rules, from the end of one tick to the end of the next.
+pub spec fn keeps_the_rules(now: Flight, earlier: Flight) -> Bool {
+  (tank, earlier_tank) = (now.plumbing.tank, earlier.plumbing.tank)
+  is_no_thicker(now.shield, earlier.shield)
+    and tank.spent + tank.left == earlier_tank.spent + earlier_tank.left
+    and tank.left <= earlier_tank.left
+    and (every i, crate in now.cabin.crates { is_fairly_judged(crate, earlier.cabin.crates[i]) })
+    and every pipe: Pipe {
+      if is_cut_off(now.plumbing, pipe) {
+        every id in pipe.first..pipe.end {
+          now.shield.tiles[id].temperature == earlier.scorched_shield().tiles[id].temperature
+        }
+      }
+    }
+}
+
 // The shield after one more tick of fire, with no coolant. Only claims call this function and the
 // next, so that a slip in the tick can't change what it's judged by.
 fn Flight.scorched_shield(self) -> Shield {

@@ -4,7 +4,7 @@
 // The moments themselves are kept, and not the moves. So a replay works nothing out again, and can
 // neither drift from the flight nor lag behind a drag.
 import ./crate { Kind }
-import ./flight { Flight }
+import ./flight { Flight, differs_only_by_moves, has_same_troubles, keeps_the_rules }
 import ./mission { Mission }
 import ./pipes { Pipe }
 import ./point { Point }
@@ -16,6 +16,11 @@ pub type Recording {
 }
   claim @moments.size == @flight.tick + 1
   claim every tick, moment in @moments { moment.tick == tick }
+  claim differs_only_by_moves(@flight, @moments[@flight.tick])
+  // However often it's taken over, it's one flight from 9:00, which keeps the four rules
+  // throughout.
+  claim every moment in @moments { has_same_troubles(@flight, moment) }
+  claim every tick in 1..@moments.size { keeps_the_rules(@moments[tick], @moments[tick - 1]) }
 
 pub fn Recording.new(mission: Mission, seed: Int) -> Recording {
   claim identical(result.moments[0], result.flight) and result.flight.tick == 0
