@@ -48,7 +48,7 @@ pub fn color_at(tab: BrowserTab, place: Point) -> TestColor {
 
 // This looks a little off the tile's center, where its pipe doesn't hide it.
 pub fn is_blazing(tab: BrowserTab, tile: Point) -> Bool {
-  color = color_at(tab, Point { x: tile.x, y: tile.y - 220 })
+  color = color_at(tab, Point { x: tile.x - 60, y: tile.y - 220 })
   color.r > 230 and color.g > 120
 }
 
