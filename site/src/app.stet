@@ -1,6 +1,7 @@
 // Nine Minutes of Fire: a game about bringing a cargo capsule through reentry.
 import ./game
 import ./keys
+import ./rules/records { Records, landing_of }
 import ./speaker { Audio, WebAudio }
 import ./steering
 import ./views/backdrop { Backdrop }
@@ -11,6 +12,9 @@ import ./views/pause { PauseDialog }
 import ./views/recovery { Recovery }
 
 with Audio = WebAudio {}
+
+// Nothing on the page enters a landing that didn't come from a real flight.
+claim before Records.enter(_, _) { landing_of returned some(_) }
 
 view Page() {
   <main
