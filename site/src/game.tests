@@ -1,6 +1,7 @@
 import test_tabs { BrowserTab, css, role, wait }
 import ./helpers {
-  clock, land_untouched, open_every_crate, open_valves, point_at, readings, start_flight,
+  clock, is_aimed_at, land_untouched, open_every_crate, open_valves, point_at, readings,
+  start_flight,
 }
 
 with test_tabs
@@ -134,6 +135,8 @@ test "taking over after the last of many moves gives the very same landing" {
   flown = finish(tab)
   tab.click("Watch the flight")
   go_to(tab, 6, 35)
+  wait(200ms)
+  expect is_aimed_at(tab, Point { x: -1500, y: -3000 })
   take_over_and_resume(tab)
   expect tab.is_visible("Branch 6 is stuck shut") and finish(tab) == flown
 }

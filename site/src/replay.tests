@@ -136,3 +136,11 @@ test "each key steps once, wherever the focus is, and never past an end" {
   tab.click("Back one second")
   expect clock(tab) == "8:58"
 }
+
+test "nothing breaks under random use of a replay" {
+  set_time_limit(480s)
+  tab = land_untouched()
+  tab.click("Watch the flight")
+  tab.run_random_steps(60)
+  expect tab.count(css("#stage")) == 1
+}

@@ -1,5 +1,5 @@
 import test_tabs { BrowserTab, wait }
-import ./helpers { fly_to_the_end, start_flight }
+import ./helpers { fly_to_the_end, land_untouched, start_flight }
 
 type Ear {}
 
@@ -78,4 +78,17 @@ test "a hidden tab is silent, whenever it's left" with test_tabs, Audio = Ear {}
   }
 
   expect has_splashed and loudness() == 0.0
+}
+
+test "a replay is silent, and so is coming back to an open crate" with test_tabs, Audio = Ear {} {
+  set_time_limit(240s)
+  tab = land_untouched()
+  tab.click("Open the Living crate")
+  heard = tunes()
+  for button in ["Watch the flight", "Play"] { tab.click(button) }
+  wait(1s)
+  expect loudness() == 0.0
+  for key in ["end", "home"] { tab.press(key) }
+  tab.click("Back to the deck")
+  expect tunes() == heard
 }

@@ -35,7 +35,15 @@ test "the timeline keeps up with a mouse or a finger, and a replay plays on once
       expect clock(tab) == reading and is_blazing(tab, Point {}) == is_hot
     }
 
-    if is_touch { tab.finger_up() } else { tab.pointer_up() }
+    // It has strayed off the timeline by the time that it's let go.
+    if is_touch {
+      tab.finger_move("Timeline", along_timeline(tab, 0.1), -200.0)
+      tab.finger_up()
+    } else {
+      tab.point_at("Timeline", along_timeline(tab, 0.1), -200.0)
+      tab.pointer_up()
+    }
+
     wait(1s)
     expect clock(tab) == "8:48"
   }
