@@ -85,6 +85,19 @@ claims are in site/src/rules/flight.stet and the files that it imports.
 Steering changes only the aim, and a press only the valve. After the landing, a tick changes nothing.
 No urgent alert is listed after one that can wait, though which alerts are raised is only tested.
 
+The recorder's claims are in site/src/rules/recording.stet, cabin.stet and records.stet.
+
+- **A recording has one moment for each tick from 9:00, and each is the flight just as that tick left
+  it.** No later move or tick changes one.
+- **Taking over starts from exactly the moment that it's given.** It keeps that moment and the earlier
+  ones, drops the rest, and has the same troubles in store.
+- **The four rules of the brief hold from each moment to the next,** however often the flight has been
+  taken over.
+- **A flight that's taken over is practice from then on, and gives no landing to enter as a best.** A
+  new flight isn't practice, and does give one. The page enters a best only after it has been given one.
+- **A crate's cause is settled in the tick that loses it,** by the rule above, and never changes. The
+  time of its loss is the first moment at which it's lost.
+
 ### Where the proofs stop
 
 - They cover calls that return. An overflow or a bad index is caught at run time, wherever the
@@ -95,7 +108,8 @@ No urgent alert is listed after one that can wait, though which alerts are raise
   `Cabin.warm` does. Neither is given the valves or the tank. Within the bounds above, their sums are
   only tested: the hot spot's shape, how fast a tile chars or leaks, and how fast the air or a
   crate warms.
-- They end at the `Flight`. No claim says what the page shows, or which valve a control presses.
+- They end at the `Flight` and its `Recording`. No claim says what the page shows, which valve a
+  control presses, or which moment it goes to or takes over.
 
 ## What's only tested
 
@@ -103,6 +117,7 @@ No urgent alert is listed after one that can wait, though which alerts are raise
 - That an open pipe spares its tiles from wear.
 - How heat reaches the cabin and a crate, how long cracks and stuck valves last, and the alarms and
   records.
+- Which marks a replay has, and that watching leaves the landing and the deck as they were.
 - The balance, on eight flights of each mission. An autopilot saves at least four crates and
   sometimes all six, but never all six by its steering alone or its valves alone. Doing nothing
   saves none. Steady circling with the chiller on, tried in 32 ways, never saves all six on Lunar
@@ -119,8 +134,10 @@ tunes of the flight are asked for, but not how they sound.
 
 It's all in site/src. rules/ is the simulation, in whole numbers and with no vars or views. draw/
 paints the canvas, and views/ has the screens. game.stet holds the state and the clock, and the
-files beside it handle input and sound.
+files beside it handle input, the replay and sound. A recording keeps all 2,701 moments, which take
+about 10 MB, so going to one needs no simulation.
 
 The page uses Stet's look, icons, dialog and shortcuts. It leaves out toasts, because an alert has to
 last exactly as long as its cause, and a toast goes when it times out or is dismissed. It leaves out
-the shortcuts' help sheet too, since each valve's key is written on the valve.
+the shortcuts' help sheet too, since each valve's key is written on the valve. The timeline is the
+browser's own slider, since range_slider has two thumbs.
