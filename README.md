@@ -10,6 +10,12 @@ It's written in Stet, whose pages are experimental. It has been tried only in Ch
     stet prove
     stet test           # the page tests need Chromium
 
+## Open question
+
+- **Should a douse get past a shut valve?** Today it doesn't. A douse goes down the crate's pipe, and
+  the brief says that a closed pipe cools nothing beyond it. So it's refused until the valves that the
+  gauge names are open, and one that's stuck shut has to be freed first.
+
 ## How to play
 
 - **Drag the fire**, or use the arrow keys. A tile shrinks as it chars, and a thin one lets heat
@@ -17,6 +23,13 @@ It's written in Stet, whose pages are experimental. It has been tried only in Ch
   If two fingers are on the shield, the later one steers.
 - **Press a valve**, or the key that's written on it. Mains A, B and C each feed two numbered
   branches, and 0 chills the cabin. Each running pipe spends five units in a second of flight.
+- **Press a crate's gauge to douse it,** or use **Q**, **W**, **E**, **R**, **T** and **Y**, in the gauges'
+  order. That spends 50 units and takes 10° off the crate at once. It never goes below 5°, and costs 50
+  even then. The crate's peak stays, and the tiles and the air get nothing. Each press is one douse, and
+  a held key counts once. A click or a tap counts as it's let go, unless it has slid off the gauge or
+  scrolled the page. In a pause or a replay, a press does nothing.
+- **A douse is refused** if the crate is lost, if under 50 units are left, or if a valve on the way to
+  the crate is shut. That changes nothing, and for two seconds the gauge gives the first of those reasons.
 - **A crack** seals after six seconds of coolant while its tile isn't charring. **A stuck valve**
   comes free after forty seconds, and each press takes five off that.
 - **P** pauses and shows the help, and **M** mutes. The nine minutes pass in three, or choose 1× or 6×.
@@ -44,7 +57,8 @@ troubles differ each time, unless you fly it again, or add a number to the addre
   any pause, the controls work once you resume. Practice never changes a best, and has a replay of
   its own from 9:00. Start over and Fly it again begin a real flight.
 - **A moment is the flight just as a tick left it.** A move made before the next tick is a later
-  move, which shows in the next moment, and which taking over drops.
+  move, which shows in the next moment, and which taking over drops. A douse is such a move. It has
+  no mark, but if it empties the tank, the next moment has the dry tank's.
 
 ## Settled by the owner
 
