@@ -69,3 +69,23 @@ test "opening every valve empties the tank within a minute and a half" {
   for _ in 0..90 * ticks_per_second { flight.advance() }
   expect flight.plumbing.tank.left == 0 and flight.running.is_empty()
 }
+
+// These figures were taken before crates could be doused, which the autopilot never does.
+test "a flight with no douse lands exactly as it always has" {
+  (mission, expected) = each(
+    (Mission.orbit, (3160, 23_260, 2_039_587_650, 178_970, 233_066)),
+    (Mission.moon, (1580, 31_730, 1_588_048_069, 277_276, 334_690)),
+    (Mission.mars, (1480, 30_599, 1_432_990_098, 313_347, 418_983)),
+  )
+
+  var flight = Flight(mission, 7)
+  while not flight.has_landed() { fly_one_tick(edit flight) }
+  expect expected
+    == (
+      flight.plumbing.tank.left,
+      flight.cabin.air,
+      flight.shield.tiles.sum(tile => tile.thickness),
+      flight.cabin.crates.sum(crate => crate.temperature),
+      flight.cabin.crates.sum(crate => crate.peak),
+    )
+}
