@@ -1,5 +1,8 @@
 // The cabin behind the shield, whose air warms all the crates at once.
-import ./crate { Crate, has_followed, is_fairly_blamed, is_fairly_judged, room_temperature }
+import ./crate {
+  Crate, differs_only_by_cooling, has_followed, is_fairly_blamed, is_fairly_judged,
+  room_temperature,
+}
 import ./shield { Shield, tank_temperature }
 import ./units { Temperature, degree, ticks_per_second, whole_degrees }
 
@@ -21,8 +24,15 @@ pub type Cabin {
   pub readonly air: Temperature = room_temperature,
   pub readonly shorted_for: Size = 0,
 }
+  // Nothing is ever colder than the tank, so a douse can't warm a crate.
+  claim @air >= tank_temperature
+    and every crate in @crates { crate.temperature >= tank_temperature }
 
-pub fn Cabin.new(take crates: List<Crate>) -> Cabin { Cabin { crates } }
+pub fn Cabin.new(take crates: List<Crate>) -> Cabin {
+  proved require every crate in crates { crate.temperature >= tank_temperature }
+
+  Cabin { crates }
+}
 
 pub fn Cabin.is_too_hot(self) -> Bool { whole_degrees(@air) > alarm_degrees }
 
@@ -46,8 +56,18 @@ pub fn Cabin.chill(edit self) {
   @air -= (@air - tank_temperature) / chiller_lag
 }
 
+pub fn Cabin.douse(edit self, index: Int) { @crates[index].douse() }
+
+// Some crates may be cooler, and nothing else has changed.
+pub spec fn differs_only_by_douses(now: Cabin, earlier: Cabin) -> Bool {
+  (now.air, now.shorted_for) == (earlier.air, earlier.shorted_for)
+    and now.crates.size == earlier.crates.size
+    and every i, crate in now.crates { differs_only_by_cooling(crate, earlier.crates[i]) }
+}
+
 // One tick of warming. `spill` is the heat from flames that have got past the shield.
 pub fn Cabin.warm(edit self, shield: Shield, spill: Temperature) {
+  proved require spill >= 0
   claim @crates.size == old @crates.size
   claim every i, crate in @crates { is_fairly_judged(crate, old @crates[i]) }
   claim @air >= air_left_alone(old self) + spill

@@ -1,8 +1,10 @@
 // One crate of cargo, and when it's lost.
 import ./honeycomb { Bay }
+import ./shield { tank_temperature }
 import ./units { Temperature, degree, whole_degrees }
 
 pub const room_temperature = 18 * degree
+pub const douse_degrees = 10
 
 // A crate closes one part in this many of the gap to its surroundings, every tick.
 const insulation_lag = 150
@@ -87,6 +89,18 @@ pub fn Crate.soak(edit self, air: Temperature, from_bay: Temperature) {
     @is_lost = true
     @lost_to = if air - room_temperature > from_bay { :cabin_air } else { :own_tiles }
   }
+}
+
+pub fn Crate.douse(edit self) {
+  proved require @temperature >= tank_temperature
+
+  @temperature = max(@temperature - douse_degrees * degree, tank_temperature)
+}
+
+pub spec fn differs_only_by_cooling(now: Crate, earlier: Crate) -> Bool {
+  (now.kind, now.bay, now.peak) == (earlier.kind, earlier.bay, earlier.peak)
+    and (now.is_lost, now.lost_to) == (earlier.is_lost, earlier.lost_to)
+    and now.temperature <= earlier.temperature
 }
 
 pub fn Crate.is_in_danger(self) -> Bool {

@@ -1,6 +1,6 @@
-// A whole reentry. A page can change one only by `steer`, `press` and `advance`.
+// A whole reentry. A page can change one only by `steer`, `press`, `douse` and `advance`.
 import random
-import ./cabin { Cabin, air_left_alone, is_just_as_warm }
+import ./cabin { Cabin, air_left_alone, differs_only_by_douses, is_just_as_warm }
 import ./crate { Kind, is_fairly_judged }
 import ./honeycomb { tile_count }
 import ./mission { Mission }
@@ -10,7 +10,7 @@ import ./plumbing { Plumbing, has_same_setting, is_cut_off, is_fairly_served, ob
 import ./point { Point }
 import ./shield { Shield, is_cooled_in_turn, is_no_thicker }
 import ./tile { is_uncooled, is_unmended }
-import ./units { Temperature, flight_ticks }
+import ./units { Temperature, degree, flight_ticks }
 
 // The hot spot can go as far as `farthest_roll`, but past `safe_roll` its flames reach the cabin.
 pub const farthest_roll = 4800
@@ -24,6 +24,11 @@ const spill_per_hole = 200
 
 // What each percent of the fire gives to the hottest tile, every tick.
 const heat_per_percent = 560
+
+pub const douse_cost = 50
+
+// What came of a douse. Each case but the first is a reason to refuse it.
+pub type Outcome = doused | already_lost | too_little_coolant | pipe_shut
 
 pub type Flight {
   pub readonly mission: Mission,
@@ -84,6 +89,45 @@ pub fn Flight.press(edit self, pipe: Pipe) {
   claim obeys_press(@plumbing, old @plumbing, pipe)
 
   @plumbing.press(pipe)
+}
+
+// Sends coolant down a crate's pipe, straight to the crate.
+pub fn Flight.douse(edit self, kind: Kind) -> Outcome {
+  spec target = old @cabin.crates[Int(kind)]
+  spec tank = old @plumbing.tank
+
+  // It's refused for just these reasons, and then nothing changes.
+  claim (result == :already_lost) == target.is_lost
+  claim (result == :too_little_coolant) == (not target.is_lost and tank.left < 50)
+  claim (result == :doused)
+    == (not target.is_lost and tank.left >= 50 and not is_cut_off(old @plumbing, target.bay.pipe))
+  claim result == :doused or identical(self, old self)
+
+  // It costs exactly 50 units, and takes off 10 degrees, down to 5.
+  claim if result == :doused {
+    @plumbing.tank.left == tank.left - 50
+      and @plumbing.tank.spent == tank.spent + 50
+      and @cabin.crates[Int(kind)].temperature == max(target.temperature - 10 * degree, 5 * degree)
+  }
+
+  // Nothing changes but the tank and that crate's temperature, which never rises.
+  claim identical(self, Flight { ..old self, plumbing: @plumbing, cabin: @cabin })
+  claim every pipe: Pipe { @plumbing.valve(pipe) == old @plumbing.valve(pipe) }
+  claim differs_only_by_douses(@cabin, old @cabin)
+  claim every i, crate in @cabin.crates { crate.kind == kind or crate == old @cabin.crates[i] }
+
+  // A closed pipe cools nothing beyond it.
+  claim every i, crate in @cabin.crates {
+    if is_cut_off(old @plumbing, crate.bay.pipe) { crate == old @cabin.crates[i] }
+  }
+
+  crate = @cabin.crates[Int(kind)]
+  if crate.is_lost { return :already_lost }
+  if @plumbing.tank.left < douse_cost { return :too_little_coolant }
+  if not @plumbing.has_open_path(crate.bay.pipe) { return :pipe_shut }
+  @plumbing.spend(douse_cost)
+  @cabin.douse(Int(kind))
+  :doused
 }
 
 // Flies for one tick.
@@ -165,12 +209,14 @@ pub fn Flight.advance(edit self) {
   if @trouble_due() is some(trouble) { @suffer(trouble) }
 }
 
-// No tick has passed, so at most the aim and the valves have changed.
+// No tick has passed, so at most the aim and the valves have changed, and douses have been paid
+// for.
 pub spec fn differs_only_by_moves(now: Flight, earlier: Flight) -> Bool {
+  paid = now.plumbing.tank.spent - earlier.plumbing.tank.spent
   (now.mission, now.tick, now.hot_spot) == (earlier.mission, earlier.tick, earlier.hot_spot)
     and identical(now.shield, earlier.shield)
-    and identical(now.cabin, earlier.cabin)
-    and now.plumbing.tank == earlier.plumbing.tank
+    and differs_only_by_douses(now.cabin, earlier.cabin)
+    and (if paid == 0 { identical(now.cabin, earlier.cabin) } else { paid > 0 and paid % 50 == 0 })
     and has_same_troubles(now, earlier)
 }
 

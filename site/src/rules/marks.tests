@@ -31,6 +31,16 @@ test "the tank is marked once, in the tick that spends its last unit" {
     == [300 + 3600 / 4]
 }
 
+test "a douse has no mark of its own, but the tank that it empties has one" {
+  var recording = Recording(:orbit, 7)
+  for pipe in [Pipe.main_a, :branch_1, :main_b, :branch_3, :cabin] { recording.press(pipe) }
+  while recording.flight.plumbing.tank.left > 50 { recording.advance() }
+  earlier = titles(recording)
+  expect recording.douse(:hardware) == :doused
+  for _ in 0..3 { recording.advance() }
+  expect titles(recording) == earlier + ["6:38 Tank ran dry"]
+}
+
 test "every trouble has a mark, and so does each loss, at the time that the deck gives" {
   set_time_limit(120s)
   mission = each(Mission.all)

@@ -66,6 +66,19 @@ pub spec fn is_cut_off(plumbing: Plumbing, pipe: Pipe) -> Bool {
     or (feeder(pipe) is some(main) and not plumbing.valve(main).is_open)
 }
 
+pub fn Plumbing.has_open_path(self, pipe: Pipe) -> Bool {
+  claim result == not is_cut_off(self, pipe)
+
+  is_fed = if feeder(pipe) is some(main) { @valve(main).is_open } else { true }
+  is_fed and @valve(pipe).is_open
+}
+
+pub fn Plumbing.spend(edit self, units: Size) {
+  proved require units <= @tank.left
+
+  @tank.spend(units)
+}
+
 // These pipes are the ones with an open path, each of them once. One may be left out only if the
 // tank ends up dry.
 pub spec fn is_fairly_served(running: [Pipe], plumbing: Plumbing) -> Bool {

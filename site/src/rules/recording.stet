@@ -4,7 +4,7 @@
 // The moments themselves are kept, and not the moves. So a replay works nothing out again, and can
 // neither drift from the flight nor lag behind a drag.
 import ./crate { Kind }
-import ./flight { Flight, differs_only_by_moves, has_same_troubles, keeps_the_rules }
+import ./flight { Flight, Outcome, differs_only_by_moves, has_same_troubles, keeps_the_rules }
 import ./mission { Mission }
 import ./pipes { Pipe }
 import ./point { Point }
@@ -32,14 +32,23 @@ pub fn Recording.new(mission: Mission, seed: Int) -> Recording {
 
 pub fn Recording.steer(edit self, aim: Point) {
   claim identical(self, Recording { ..old self, flight: @flight })
+  claim @flight.plumbing.tank == old @flight.plumbing.tank and @flight.cabin == old @flight.cabin
 
   @flight.steer(aim)
 }
 
 pub fn Recording.press(edit self, pipe: Pipe) {
   claim identical(self, Recording { ..old self, flight: @flight })
+  claim @flight.plumbing.tank == old @flight.plumbing.tank and @flight.cabin == old @flight.cabin
 
   @flight.press(pipe)
+}
+
+pub fn Recording.douse(edit self, kind: Kind) -> Outcome {
+  claim identical(self, Recording { ..old self, flight: @flight })
+  claim result == :doused or identical(self, old self)
+
+  @flight.douse(kind)
 }
 
 pub fn Recording.advance(edit self) {

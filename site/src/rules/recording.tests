@@ -1,13 +1,14 @@
 import ./units { flight_ticks }
 
 type Reach = Int where -6000 <= it <= 6000
-type Move = steer(Reach, Reach) | press(Pipe) | wait(u8)
+type Move = steer(Reach, Reach) | press(Pipe) | douse(Kind) | wait(u8)
 
 fn fly(edit recording: Recording, moves: [Move]) {
   for move in moves {
     match move {
       :steer(x, y) => recording.steer(Point { x, y })
       :press(pipe) => recording.press(pipe)
+      :douse(kind) => _ = recording.douse(kind)
       :wait(ticks) => for _ in 0..ticks { recording.advance() }
     }
   }
@@ -24,6 +25,7 @@ fn flown_again(take flight: Flight, moves: [Move], tick: Int) -> Flight {
     match move {
       :steer(x, y) => flight.steer(Point { x, y })
       :press(pipe) => flight.press(pipe)
+      :douse(kind) => _ = flight.douse(kind)
       :wait(ticks) => for _ in 0..min(Int(ticks), tick - flight.tick) { flight.advance() }
     }
   }

@@ -19,3 +19,10 @@ pub fn Tank.draw(edit self) -> Bool {
   @spent += 1
   true
 }
+
+pub fn Tank.spend(edit self, units: Size) {
+  proved require units <= @left
+
+  @left -= units
+  @spent += units
+}
