@@ -5,7 +5,8 @@ import ./draw/vector { Vector }
 import ./replay
 import ./rules/alerts { alerts_of }
 import ./rules/autopilot
-import ./rules/flight { Flight }
+import ./rules/crate { Kind }
+import ./rules/flight { Flight, Outcome }
 import ./rules/mission { Mission }
 import ./rules/pipes { Pipe }
 import ./rules/point { Point }
@@ -137,6 +138,10 @@ pub fn steer(aim: Point) {
 
 pub fn press(pipe: Pipe) {
   if @phase == :flying { @recording.press(pipe) }
+}
+
+pub fn douse(kind: Kind) -> Outcome? {
+  if @phase == :flying { @recording.douse(kind) } else { none }
 }
 
 task keep_time {

@@ -1,6 +1,6 @@
 import test_tabs { BrowserTab, css, role, wait }
 import ./helpers {
-  clock, is_aimed_at, land_untouched, open_every_crate, open_valves, point_at, readings,
+  clock, coolant, degrees, is_aimed_at, land_untouched, notices_shown, open_every_crate, open_valves, point_at, readings,
   start_flight,
 }
 
@@ -139,4 +139,37 @@ test "taking over after the last of many moves gives the very same landing" {
   expect is_aimed_at(tab, Point { x: -1500, y: -3000 })
   take_over_and_resume(tab)
   expect tab.is_visible("Branch 6 is stuck shut") and finish(tab) == flown
+}
+
+test "a douse shows in the next moment of a replay, and taking over before that drops it" {
+  set_time_limit(480s)
+  tab = start_flight()
+  tab.press("c")
+  tab.click("6×")
+  wait(30s)
+  tab.press("q")
+  flown = finish(tab)
+  expect tab.texts(css(".cause"))[0] == "Lost at 5:44 to cabin air"
+  expect tab.texts(css(".flight-report dd")) is [_, _, "2,750", "850"]
+
+  tab.click("Watch the flight")
+  expect tab.texts(css(".marks b"))[3..5] == ["6:36", "5:44"]
+  for (minutes, seconds, reading, tank) in [
+    (6, 0, 39, "2,700 left, 900 spent"),
+    (5, 59, 30, "2,645 left, 955 spent"),
+  ] {
+    go_to(tab, minutes, seconds)
+    tab.press("q")
+    expect degrees(tab)[0] == reading and coolant(tab) == tank and notices_shown(tab).is_empty()
+  }
+
+  take_over_and_resume(tab)
+  expect finish(tab) == flown
+
+  tab.click("Watch the flight")
+  go_to(tab, 6, 0)
+  take_over_and_resume(tab)
+  _ = finish(tab)
+  expect tab.texts(css(".cause"))[0] == "Lost at 5:52 to cabin air"
+  expect tab.texts(css(".flight-report dd")) is [_, _, "2,700", "900"]
 }

@@ -61,6 +61,15 @@ pub fn clock(tab: BrowserTab) -> Text { tab.texts(role(:timer))[0] }
 
 pub fn open_valves(tab: BrowserTab) -> List<Text> { tab.texts(css(".valve[aria-pressed=true]")) }
 
+pub fn coolant(tab: BrowserTab) -> Text { tab.texts(css(".coolant p"))[0] }
+
+// What each crate's gauge reads, without its limit.
+pub fn degrees(tab: BrowserTab) -> List<Int> {
+  tab.texts(css(".reading")).filter_map(reading => reading.cut('/').0.to_int())
+}
+
+pub fn notices_shown(tab: BrowserTab) -> List<Text> { tab.texts(css(".splash, .refusal")) }
+
 // All that the cockpit says about the flight.
 pub fn readings(tab: BrowserTab) -> List<Text> {
   tab.texts(css("[role=timer], .gauge, .cargo li, [role=log] li, .valve.stuck")) + open_valves(tab)

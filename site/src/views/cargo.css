@@ -1,7 +1,28 @@
 h2, p { display: flex; justify-content: space-between; align-items: baseline; gap: 5px; }
 ul { display: grid; gap: var(--gauge-gap, 14px); margin: var(--gauge-gap, 14px) 0 0; padding: 0; list-style: none; }
-li { display: grid; grid-template-columns: auto minmax(0, 1fr); gap: 3px 12px; align-items: center; }
+li { position: relative; isolation: isolate; display: grid; grid-template-columns: auto minmax(0, 1fr); gap: 3px 12px; align-items: center; }
 .reading { font-family: var(--font-figures); color: var(--tone, var(--ink)); }
+
+/* A notice takes the place of the gauge's last line, and colors the gauge from behind. */
+small, .notice { grid-area: 3 / 2; }
+.covered { visibility: hidden; }
+.notice { contain: size; color: #fff; font-size: 0.8rem; white-space: nowrap; }
+.notice span::before { content: ""; position: absolute; inset: 0; z-index: -1; border-radius: 7px; }
+.refusal::before { background: #4d3f08; box-shadow: 0 0 0 2px #ffe14d; }
+
+.splash::before {
+  background:
+    radial-gradient(circle at 12% 25%, #c8f4ff 3px, transparent 4px),
+    radial-gradient(circle at 30% 85%, #c8f4ff 2px, transparent 3px),
+    radial-gradient(circle at 52% 20%, #c8f4ff 3px, transparent 4px),
+    radial-gradient(circle at 62% 78%, #c8f4ff 4px, transparent 5px),
+    radial-gradient(circle at 66% 32%, #c8f4ff 2px, transparent 3px),
+    radial-gradient(circle at 84% 72%, #c8f4ff 3px, transparent 4px),
+    radial-gradient(closest-side, #1b7fa8 45%, var(--coolant) 85%, transparent) #0d4a66;
+  background-position: center;
+  background-repeat: no-repeat;
+  box-shadow: 0 0 12px 2px var(--coolant);
+}
 
 .marker {
   grid-row: span 3;
@@ -22,14 +43,17 @@ li { display: grid; grid-template-columns: auto minmax(0, 1fr); gap: 3px 12px; a
 
 @media (prefers-reduced-motion: no-preference) {
   .pinned.in-danger { animation: throb 0.45s infinite alternate; }
+  .splash::before { animation: splash 0.7s ease-out forwards; }
 }
 
+@keyframes splash { from { background-size: 25% 60%; } 60% { opacity: 1; } to { background-size: 140% 160%; opacity: 0; } }
 @keyframes throb { to { scale: 1.22; } }
 
 @media (max-width: 1000px), (max-height: 620px) {
   ul { gap: 5px 12px; margin-top: 4px; }
   li { gap: 1px 7px; font-size: 0.8rem; line-height: 1.1; white-space: nowrap; }
   li .marker { font-size: 14px; }
+  .notice { font-size: 0.7rem; }
 }
 
 @media (orientation: portrait) {

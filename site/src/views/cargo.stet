@@ -1,9 +1,11 @@
 // The crates in flight: a gauge for each, and a marker where it sits behind the shield.
 import icons { Icon }
+import ../dousing
 import ../draw/frame { stage_percent }
 import ../draw/vector { Vector }
 import ../game
 import ../rules/crate { Crate, Kind }
+import ../rules/flight { Outcome, douse_cost }
 import ../rules/units { whole_degrees }
 import ./instruments { Bar }
 
@@ -27,19 +29,39 @@ pub view CargoGauges() {
 
 view CrateGauge(crate: Crate) {
   live degrees = whole_degrees(crate.temperature)
+  live notice = dousing.notices.get(crate.kind)
 
   <li class.in-danger={crate.is_in_danger()} class.lost={crate.is_lost}>
     <span class="marker"><Icon name={kind_icon(crate.kind)}/></span>
     <p><b>{crate.kind.label}</b><span class="reading">"{@degrees}/{crate.kind.limit}°"</span></p>
     <Bar amount={@degrees} whole={crate.kind.limit}/>
-    <small>
+    <small class.covered={@notice is not none}>
       if crate.is_lost {
         "Lost. It reached {whole_degrees(crate.peak)}°"
       } else {
         "Cooled by {crate.bay.pipe.route()}"
       }
     </small>
+    <div class="notice" aria-live="polite">
+      if @notice is some(notice) {
+        <span
+          key={notice.press}
+          class={if notice.outcome == :doused { "splash" } else { "refusal" }}
+        >
+          {describe(notice.outcome, crate)}
+        </span>
+      }
+    </div>
   </li>
+}
+
+fn describe(outcome: Outcome, crate: Crate) -> Text {
+  match outcome {
+    :doused => "Doused"
+    :already_lost => "Too late: already lost"
+    :too_little_coolant => "Needs {douse_cost} coolant"
+    :pipe_shut => "Pipe shut: open {crate.bay.pipe.route()}"
+  }
 }
 
 pub view CrateMarkers(crates: [Crate], shows_heat: Bool = true) {
