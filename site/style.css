@@ -57,6 +57,20 @@ small { color: var(--faint); font-size: 0.8rem; }
   font: 700 0.8rem var(--font-sans);
 }
 
+.gauge-key kbd { display: block; }
+
+.gauge-key kbd kbd {
+  min-width: 14px;
+  height: 14px;
+  padding: 0;
+  border: 0;
+  border-radius: 3px;
+  background: #dfe6f3;
+  color: #0c1118;
+  font: 700 11px / 14px var(--font-sans);
+  text-align: center;
+}
+
 dialog { background: #0e1020; color: var(--ink); }
 
 .in-danger { --tone: var(--alarm); }

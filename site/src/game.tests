@@ -1,7 +1,7 @@
 import test_tabs { BrowserTab, css, role, wait }
 import ./helpers {
-  clock, coolant, degrees, is_aimed_at, land_untouched, notices_shown, open_every_crate, open_valves, point_at, readings,
-  start_flight,
+  clock, coolant, degrees, is_aimed_at, land_untouched, notices_shown, open_every_crate,
+  open_valves, point_at, readings, start_flight,
 }
 
 with test_tabs

@@ -23,6 +23,17 @@ pub fn point_at(tab: BrowserTab, place: Point) {
   tab.point_at(css("#stage"), x, y)
 }
 
+pub fn press_at(tab: BrowserTab, target: Str, x: F64, y: F64, is_touch: Bool) {
+  if is_touch {
+    tab.finger_down(target, x, y)
+    tab.finger_up()
+  } else {
+    tab.point_at(target, x, y)
+    tab.pointer_down()
+    tab.pointer_up()
+  }
+}
+
 // What a player's first finger, or the mouse, may be doing when another finger taps.
 pub type Hold = finger_drag | drag_from_valve | mouse_drag | finger_on_valve | finger_on_gauge
 

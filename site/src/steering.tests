@@ -1,5 +1,5 @@
 import test_tabs { BrowserTab, css, open_tab, wait }
-import ./helpers { Hold, begin_hold, is_aimed_at, is_blazing, point_at, start_flight }
+import ./helpers { Hold, begin_hold, is_aimed_at, is_blazing, point_at, press_at, start_flight }
 
 with test_tabs
 
@@ -77,17 +77,6 @@ test "a double click on Begin leaves the fire in the middle" {
   tab.double_click("Begin reentry")
   wait(1s)
   expect is_aimed_at(tab, Point {})
-}
-
-fn press_at(tab: BrowserTab, target: Str, x: F64, y: F64, is_touch: Bool) {
-  if is_touch {
-    tab.finger_down(target, x, y)
-    tab.finger_up()
-  } else {
-    tab.point_at(target, x, y)
-    tab.pointer_down()
-    tab.pointer_up()
-  }
 }
 
 test "a double press that starts the clock works no control under it, but a later press does" {

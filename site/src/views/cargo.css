@@ -3,22 +3,33 @@ ul { display: grid; gap: var(--gauge-gap, 14px); margin: var(--gauge-gap, 14px) 
 li { position: relative; isolation: isolate; display: grid; grid-template-columns: auto minmax(0, 1fr); gap: 3px 12px; align-items: center; }
 .reading { font-family: var(--font-figures); color: var(--tone, var(--ink)); }
 
+/* The button reaches into the gaps round its gauge, so that it takes no room of its own. */
+li { --reach: calc(2px - var(--gauge-gap, 14px) / 2) -8px; }
+.douse, .notice span::before { position: absolute; inset: var(--reach); border-radius: 7px; }
+.douse { width: auto; height: auto; min-height: 0; cursor: pointer; touch-action: pan-y; }
+.douse { border: 1px solid #c3cde066; background: linear-gradient(#c3d8ff24, #c3d8ff08); }
+.douse:hover { border-color: var(--coolant); }
+.douse:active { background: #4fd8ff30; }
+.douse:disabled { opacity: 0; cursor: default; touch-action: auto; }
+li .marker { position: relative; }
+.gauge-key { position: absolute; inset: auto -7px -6px auto; display: flex; }
+
 /* A notice takes the place of the gauge's last line, and colors the gauge from behind. */
 small, .notice { grid-area: 3 / 2; }
 .covered { visibility: hidden; }
-.notice { contain: size; color: #fff; font-size: 0.8rem; white-space: nowrap; }
-.notice span::before { content: ""; position: absolute; inset: 0; z-index: -1; border-radius: 7px; }
+.notice { contain: size; align-self: start; color: #fff; font-size: 0.8rem; white-space: nowrap; }
+.notice span::before { content: ""; z-index: -1; }
 .refusal::before { background: #4d3f08; box-shadow: 0 0 0 2px #ffe14d; }
 
 .splash::before {
   background:
     radial-gradient(circle at 12% 25%, #c8f4ff 3px, transparent 4px),
-    radial-gradient(circle at 30% 85%, #c8f4ff 2px, transparent 3px),
+    radial-gradient(circle at 47% 88%, #c8f4ff 2px, transparent 3px),
     radial-gradient(circle at 52% 20%, #c8f4ff 3px, transparent 4px),
     radial-gradient(circle at 62% 78%, #c8f4ff 4px, transparent 5px),
     radial-gradient(circle at 66% 32%, #c8f4ff 2px, transparent 3px),
     radial-gradient(circle at 84% 72%, #c8f4ff 3px, transparent 4px),
-    radial-gradient(closest-side, #1b7fa8 45%, var(--coolant) 85%, transparent) #0d4a66;
+    radial-gradient(closest-side, #11607f 45%, #1c93c0 85%, transparent) #0d4a66;
   background-position: center;
   background-repeat: no-repeat;
   box-shadow: 0 0 12px 2px var(--coolant);
@@ -51,8 +62,9 @@ small, .notice { grid-area: 3 / 2; }
 
 @media (max-width: 1000px), (max-height: 620px) {
   ul { gap: 5px 12px; margin-top: 4px; }
-  li { gap: 1px 7px; font-size: 0.8rem; line-height: 1.1; white-space: nowrap; }
-  li .marker { font-size: 14px; }
+  li { --reach: -1.5px -4px; gap: 1px 7px; font-size: 0.8rem; line-height: 1.1; white-space: nowrap; }
+  li .marker { align-self: start; margin-top: 2px; font-size: 14px; }
+  .gauge-key { inset: auto -7px -7px auto; scale: 0.88; }
   .notice { font-size: 0.7rem; }
 }
 

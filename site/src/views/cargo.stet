@@ -1,5 +1,6 @@
 // The crates in flight: a gauge for each, and a marker where it sits behind the shield.
 import icons { Icon }
+import widgets/shortcuts { KeyCaps }
 import ../dousing
 import ../draw/frame { stage_percent }
 import ../draw/vector { Vector }
@@ -7,6 +8,7 @@ import ../game
 import ../rules/crate { Crate, Kind }
 import ../rules/flight { Outcome, douse_cost }
 import ../rules/units { whole_degrees }
+import ../steering
 import ./instruments { Bar }
 
 pub table kind_icon(kind: Kind) -> icons.Drawing {
@@ -32,7 +34,10 @@ view CrateGauge(crate: Crate) {
   live notice = dousing.notices.get(crate.kind)
 
   <li class.in-danger={crate.is_in_danger()} class.lost={crate.is_lost}>
-    <span class="marker"><Icon name={kind_icon(crate.kind)}/></span>
+    <span class="marker">
+      <Icon name={kind_icon(crate.kind)}/>
+      <span class="gauge-key"><KeyCaps keys={dousing.key_of(crate.kind)}/></span>
+    </span>
     <p><b>{crate.kind.label}</b><span class="reading">"{@degrees}/{crate.kind.limit}°"</span></p>
     <Bar amount={@degrees} whole={crate.kind.limit}/>
     <small class.covered={@notice is not none}>
@@ -52,7 +57,47 @@ view CrateGauge(crate: Crate) {
         </span>
       }
     </div>
+    <DouseButton kind={crate.kind}/>
   </li>
+}
+
+// It lies over the whole of its gauge.
+view DouseButton(kind: Kind) {
+  var fingers = Set<Int>()
+  var is_by_finger = false
+
+  fn begin_press(event: PointerEvent) {
+    @is_by_finger = event.touch
+    if event.touch { @fingers.add(event.id) }
+  }
+
+  // A browser sends no click while another finger is down, so a tap counts as its finger lifts.
+  fn end_press(event: PointerEvent) {
+    is_inside = 0.0 <= event.x <= event.width and 0.0 <= event.y <= event.height
+    if @fingers.has(event.id) and is_inside and not steering.is_echo(event) { dousing.douse(kind) }
+    @fingers.swap_remove(event.id)
+  }
+
+  fn click(event: PointerEvent) {
+    is_by_keyboard = event.click_count == 0
+    if is_by_keyboard or not (@is_by_finger or steering.is_echo(event)) { dousing.douse(kind) }
+  }
+
+  // A browser would click again and again while Enter is held.
+  fn ignore_repeat(event: KeyEvent) {
+    if event.repeat and event.key == "Enter" { event.prevent_default() }
+  }
+
+  <button
+    class="plain douse"
+    disabled={game.phase == :watching}
+    aria-label="Douse {kind.label}"
+    on.pointerdown={begin_press(event)}
+    on.pointerup={end_press(event)}
+    on.pointercancel={@fingers.swap_remove(event.id)}
+    on.click={click(event)}
+    on.keydown={ignore_repeat(event)}
+  ></button>
 }
 
 fn describe(outcome: Outcome, crate: Crate) -> Text {
