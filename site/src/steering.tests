@@ -83,6 +83,9 @@ test "a double press that starts the clock works no control under it, but a late
   set_time_limit(120s)
   (button, is_touch) = (each("Begin reentry", "Resume", "Start over"), each(false, true))
   tab = start_flight()
+
+  // At this size, the help's Start over lies over a valve.
+  if button == "Start over" { tab.resize(1440, 900) }
   valves = tab.bounding_boxes(css(".valve"))
   tab.press("p")
   if button == "Begin reentry" { tab.click("Missions") }

@@ -50,7 +50,8 @@ pub view Lessons() {
     <li>
       <span class="cargo"><Icon name={icons.package}/></span>
       <p>
-        <b>"Keep each crate within its limit."</b> " Thin or cracked tiles let heat through to it."
+        <b>"Keep each crate within its limit."</b>
+        " Thin or cracked tiles let heat through to it. As a last resort, press its gauge to douse it."
       </p>
     </li>
   </ul>

@@ -3,7 +3,10 @@ import widgets/dialog
 import widgets/shortcuts { KeyCaps }
 import ../game
 import ../keys
-import ../rules/units { countdown_text }
+import ../rules/crate { douse_degrees }
+import ../rules/flight { douse_cost }
+import ../rules/shield { tank_temperature }
+import ../rules/units { countdown_text, whole_degrees }
 import ./briefing { Lessons }
 
 pub view PauseDialog() {
@@ -19,7 +22,11 @@ pub view PauseDialog() {
         "Outside the dotted ring, the fire wears fewer tiles but heats the cabin."
       </p>
       <p class="muted">
-        "The arrow keys move the fire, and each valve's key is written on it. "
+        "A douse spends {douse_cost} coolant to take {douse_degrees}° off a crate at once, down to "
+        "{whole_degrees(tank_temperature)}°. The valves that its gauge names must be open."
+      </p>
+      <p class="muted">
+        "The arrow keys move the fire, and each valve's or gauge's key is written on it. "
         <KeyCaps keys="p"/>
         " pauses, and "
         <KeyCaps keys="m"/>

@@ -60,3 +60,15 @@ test "the flight can run in real time, or at six times that" {
   wait(2s)
   expect tab.texts(role(:timer)) == ["8:46"]
 }
+
+test "the help tells how to douse a crate, and what that takes" {
+  tab = start_flight()
+  tab.press("p")
+  for words in [
+    "press its gauge to douse it",
+    "spends 50 coolant to take 10° off a crate at once, down to 5°",
+    "The valves that its gauge names must be open",
+  ] {
+    expect tab.has_text(role(:dialog, "Paused"), words)
+  }
+}
