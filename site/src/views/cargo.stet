@@ -83,11 +83,6 @@ view DouseButton(kind: Kind) {
     if is_by_keyboard or not (@is_by_finger or steering.is_echo(event)) { dousing.douse(kind) }
   }
 
-  // A browser would click again and again while Enter is held.
-  fn ignore_repeat(event: KeyEvent) {
-    if event.repeat and event.key == "Enter" { event.prevent_default() }
-  }
-
   <button
     class="plain douse"
     disabled={game.phase == :watching}
@@ -96,7 +91,6 @@ view DouseButton(kind: Kind) {
     on.pointerup={end_press(event)}
     on.pointercancel={@fingers.swap_remove(event.id)}
     on.click={click(event)}
-    on.keydown={ignore_repeat(event)}
   ></button>
 }
 
