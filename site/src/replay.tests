@@ -105,7 +105,7 @@ test "watching changes neither the flight, the deck nor the best landing" {
   tab.click("Back to the deck")
   expect tab.screen() == deck and tab.stored(:local, "records") == bests
   expect tab.is_visible("Tile 6") and tab.attribute("Peak heat", "aria-pressed") == "true"
-  expect tab.texts(css(".fate")) == ["Lost: peak 738°, limit 45°"]
+  expect tab.texts(css(".fate")) == ["Peak 738°, limit 45°"]
   expect tab.texts(css(".flight-report dd"))[1] == "19"
 }
 

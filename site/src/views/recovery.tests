@@ -63,7 +63,7 @@ test "each crate keeps its secret until it's opened, and is sealed again for the
   fates = tab.texts(css(".fate"))
   for i, limit in [45, 55, 65, 80, 100, 125] {
     peak = flight.cabin.crates[i].peak.ceil_div(1000)
-    expect fates[i] == "{if peak > limit { "Lost" } else { "Saved" }}: peak {peak}°, limit {limit}°"
+    expect fates[i] == "{if peak > limit { "Peak" } else { "Saved: peak" }} {peak}°, limit {limit}°"
   }
 
   expect tab.texts(css(".unpacking p b"))
@@ -84,8 +84,8 @@ test "a crate whose peak reads just its limit is saved, and one a hair past it i
   expect flight.cabin.crates[1].peak == 54_697 and flight.cabin.crates[3].peak == 80_018
   tab.click("Skip")
   for label in ["Food", "Personal"] { tab.click("Open the {label} crate") }
-  expect tab.texts(css(".fate")) == ["Saved: peak 55°, limit 55°", "Lost: peak 81°, limit 80°"]
-  expect tab.texts(css(".lost .fate")) == ["Lost: peak 81°, limit 80°"]
+  expect tab.texts(css(".fate")) == ["Saved: peak 55°, limit 55°", "Peak 81°, limit 80°"]
+  expect tab.texts(css(".lost .fate")) == ["Peak 81°, limit 80°"]
   expect tab.count(css(".cause")) == 1 and tab.count(css(".lost .cause")) == 1
   expect tab.texts(css(".story"))
     == [contents_of(:orbit, :food).if_saved, contents_of(:orbit, :personal).if_lost]
@@ -118,6 +118,7 @@ test "an opened lost crate says when it was lost, and why" {
     "Lost at 5:49 to cabin air", "Lost at 5:35 to cabin air",
     "Lost at 5:15 to cabin air", "Lost at 4:55 to cabin air",
   ]
+  expect tab.texts(css(".crate small")).count(line => line.starts_with("Lost")) == 6
   tab.click("Missions")
   expect tab.texts(css(".best")) == ["Best: 0 of 6, with 3,600 coolant left"]
 }

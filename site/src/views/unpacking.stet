@@ -59,11 +59,11 @@ view Inside(crate: Crate) {
   <small class="story">
     if crate.is_lost { {@contents.if_lost} } else { {@contents.if_saved} }
   </small>
-  <small class="fate">
-    if crate.is_lost { "Lost" } else { "Saved" }
-    ": peak {whole_degrees(crate.peak)}°, limit {crate.kind.limit}°"
-  </small>
   if crate.lost_to is some(cause) and game.recording.lost_at(crate.kind) is some(tick) {
     <small class="cause">"Lost at {countdown_text(tick)} to {cause.label}"</small>
   }
+  <small class="fate">
+    if crate.is_lost { "Peak" } else { "Saved: peak" }
+    " {whole_degrees(crate.peak)}°, limit {crate.kind.limit}°"
+  </small>
 }
