@@ -1,7 +1,7 @@
 import test_tabs { BrowserTab, css, role, wait }
 import ./helpers {
   clock, coolant, degrees, is_aimed_at, land_untouched, notices_shown, open_every_crate,
-  open_valves, point_at, readings, start_flight,
+  open_valves, point_at, press_at, readings, start_flight,
 }
 
 with test_tabs
@@ -160,6 +160,11 @@ test "a douse shows in the next moment of a replay, and taking over before that 
   ] {
     go_to(tab, minutes, seconds)
     tab.press("q")
+    gauge = tab.bounding_box(css(".cargo li:first-child"))
+    for is_touch in [false, true] {
+      press_at(tab, css("main"), gauge.x + 15.0, gauge.y + 15.0, is_touch)
+    }
+
     expect degrees(tab)[0] == reading and coolant(tab) == tank and notices_shown(tab).is_empty()
   }
 

@@ -41,15 +41,22 @@ small, .notice { grid-area: 3 / 2; }
   place-content: center;
   width: 1.8em;
   height: 1.8em;
-  border: 2px solid;
+  border: var(--rim, 2px) solid;
   border-radius: 22%;
   background: #0c1118;
   color: var(--tone, var(--safe));
   font-size: 21px;
 }
 
-.pinned { font-size: max(3cqw, 12px); overflow: hidden; box-shadow: 0 2px 8px #000a; pointer-events: none; }
-.pinned.in-danger { outline: 3px solid #fff; }
+.pinned {
+  z-index: var(--marker-layer, auto);
+  overflow: hidden;
+  box-shadow: 0 2px 8px #000a;
+  font-size: max(3cqw, var(--least-marker-font, 12px));
+  pointer-events: none;
+}
+
+.pinned.in-danger { outline: calc(1.5 * var(--rim, 2px)) solid #fff; }
 .level { position: absolute; inset: auto 0 0; background: currentcolor; opacity: 0.3; }
 
 @media (prefers-reduced-motion: no-preference) {

@@ -22,9 +22,12 @@ h1 { font-size: 1.5rem; white-space: nowrap; }
 
 /* The shield and the gauges give up the room that the recorder needs. */
 .watching { grid-template-areas: "top top top" "left stage right" "recorder recorder recorder"; }
-.watching #stage { width: min(100%, max(100dvh - 330px, 260px)); --least-valve-size: 24px; }
+.watching #stage { width: min(100%, max(100dvh - 330px, 260px)); }
 .watching .right { --gauge-gap: 6px; line-height: 1.2; }
 .watching .grip { cursor: default; touch-action: auto; }
+
+/* A replay's valves can't be pressed, so they shrink with the shield, clear of the crates' markers. */
+.watching #stage { --least-valve-size: 16px; --least-marker-font: 8.5px; --marker-layer: 1; --rim: min(0.45cqw, 2px); }
 
 @media (orientation: portrait) {
   .cockpit { grid-template: "top" auto "stage" auto "right" auto "left" 1fr / minmax(0, 1fr); }

@@ -123,3 +123,24 @@ test "a double click that leaves the replay neither opens a crate nor resumes th
 
   expect tab.is_visible("Resume")
 }
+
+test "in a replay, no valve reaches a crate's marker" {
+  set_time_limit(480s)
+  tab = land_untouched()
+  tab.click("Watch the flight")
+  for (width, height) in [(390, 800), (844, 390), (1280, 800)] {
+    tab.resize(width, height)
+    markers = tab.bounding_boxes(css("#stage .marker"))
+    valves = tab.bounding_boxes(css("#stage .valve"))
+    expect markers.size == 6 and valves.size == 9
+    for valve in valves {
+      radius = valve.width / 2.0
+      (x, y) = (valve.x + radius, valve.y + radius)
+      for marker in markers {
+        nearest_x = x.clamp(marker.x, marker.x + marker.width)
+        nearest_y = y.clamp(marker.y, marker.y + marker.height)
+        expect (nearest_x - x).hypot(nearest_y - y) >= radius
+      }
+    }
+  }
+}

@@ -6,12 +6,12 @@
   height: var(--valve-size, 38px);
   min-height: 0;
   padding: 0;
-  border: 2px solid #c3cde0;
+  border: var(--rim, 2px) solid #c3cde0;
   border-radius: 50%;
   background: radial-gradient(circle at 35% 30%, #3a4560, #141927);
   box-shadow: 0 2px 8px #000a;
   color: #fff;
-  font: 700 calc(var(--valve-size, 38px) * 0.46) / 1 var(--font-sans);
+  font: 700 max(var(--valve-size, 38px) * 0.46, 11px) / 1 var(--font-sans);
   cursor: pointer;
   touch-action: none;
   transition: scale 0.1s, box-shadow 0.2s;
@@ -27,7 +27,10 @@
   color: #04202e;
 }
 
-.valve.stuck { border: 3px dashed #ffe14d; box-shadow: 0 0 0 4px #000b; }
+.valve.stuck {
+  border: calc(var(--rim, 2px) + 1px) dashed #ffe14d;
+  box-shadow: 0 0 0 calc(2 * var(--rim, 2px)) #000b;
+}
 
 @media (prefers-reduced-motion: no-preference) {
   .valve.stuck { animation: rattle 0.16s infinite alternate; }
