@@ -64,7 +64,7 @@ small, .notice { grid-area: 3 / 2; }
   .splash::before { animation: splash 0.7s ease-out forwards; }
 }
 
-@keyframes splash { from { background-size: 25% 60%; } 60% { opacity: 1; } to { background-size: 140% 160%; opacity: 0; } }
+@keyframes splash { from { background-size: 25% 60%; } 60% { opacity: 1; } to { background-size: 140% 160%; opacity: 0.4; } }
 @keyframes throb { to { scale: 1.22; } }
 
 @media (max-width: 1000px), (max-height: 620px) {
