@@ -27,7 +27,8 @@ It's written in Stet, whose pages are experimental. It has been tried only in Ch
   order. That spends 50 units and takes 10° off the crate at once. It never goes below 5°, and costs 50
   even then. The crate's peak stays, and the tiles and the air get nothing. Each press is one douse, and
   a held key counts once. A click or a tap counts as it's let go, unless it has slid off the gauge or
-  scrolled the page. In a pause or a replay, a press does nothing.
+  scrolled the page. In a pause or a replay, a press does nothing, though a click anywhere outside the
+  help resumes the flight.
 - **A douse is refused** if the crate is lost, if under 50 units are left, or if a valve on the way to
   the crate is shut. That changes nothing, and for two seconds the gauge gives the first of those reasons.
 - **A crack** seals after six seconds of coolant while its tile isn't charring. **A stuck valve**
@@ -99,6 +100,14 @@ claims are in site/src/rules/flight.stet and the files that it imports.
 Steering changes only the aim, and a press only the valve. After the landing, a tick changes nothing.
 No urgent alert is listed after one that can wait, though which alerts are raised is only tested.
 
+A douse comes between two ticks, and these hold for every one.
+
+- **A douse costs exactly 50 units, and takes 10° off its crate, down to 5°.** It changes nothing
+  else, and never warms a crate, since neither a crate nor the air is ever under 5°.
+- **It's refused just when the crate is lost, under 50 units are left, or a valve on the way is shut,**
+  and gives the first of those reasons. A refused one changes nothing, so no douse cools a crate
+  beyond a closed pipe.
+
 The recorder's claims are in site/src/rules/recording.stet, cabin.stet and records.stet.
 
 - **A recording has one moment for each tick from 9:00, and each is the flight just as that tick left
@@ -106,7 +115,8 @@ The recorder's claims are in site/src/rules/recording.stet, cabin.stet and recor
 - **Taking over starts from exactly the moment that it's given.** It keeps that moment and the earlier
   ones, drops the rest, and has the same troubles in store.
 - **The four rules of the brief hold from each moment to the next,** however often the flight has been
-  taken over.
+  taken over or a crate doused. Here the closed pipe's rule is about tiles. For crates it's proved of
+  each douse, since a valve can be opened for one and shut again before the next moment.
 - **A flight that's taken over is practice from then on, and gives no landing to enter as a best.** A
   new flight isn't practice, and does give one. The page enters a best only after it has been given one.
 - **A crate's cause is settled in the tick that loses it,** by the rule above, and never changes. The
@@ -123,7 +133,7 @@ The recorder's claims are in site/src/rules/recording.stet, cabin.stet and recor
   only tested: the hot spot's shape, how fast a tile chars or leaks, and how fast the air or a
   crate warms.
 - They end at the `Flight` and its `Recording`. No claim says what the page shows, which valve a
-  control presses, or which moment it goes to or takes over.
+  control presses, which crate it douses, or which moment it goes to or takes over.
 
 ## What's only tested
 
@@ -132,7 +142,10 @@ The recorder's claims are in site/src/rules/recording.stet, cabin.stet and recor
 - How heat reaches the cabin and a crate, how long cracks and stuck valves last, and the alarms and
   records.
 - Which marks a replay has, and that watching leaves the landing and the deck as they were.
-- The balance, on eight flights of each mission. An autopilot saves at least four crates and
+- That a flight with no douse goes as it did before there were any. One landing on each mission is
+  compared with figures taken then.
+- That a press in a pause or a replay douses nothing.
+- The balance, with no douses, on eight flights of each mission. An autopilot saves at least four crates and
   sometimes all six, but never all six by its steering alone or its valves alone. Doing nothing
   saves none. Steady circling with the chiller on, tried in 32 ways, never saves all six on Lunar
   Skip or Mars Express. **It does win Milk Run,** on seven flights of the eight if it follows the
@@ -148,10 +161,11 @@ tunes of the flight are asked for, but not how they sound.
 
 It's all in site/src. rules/ is the simulation, in whole numbers and with no vars or views. draw/
 paints the canvas, and views/ has the screens. game.stet holds the state and the clock, and the
-files beside it handle input, the replay and sound. A recording keeps all 2,701 moments, which take
-about 10 MB, so going to one needs no simulation.
+files beside it handle input, dousing, the replay and sound. A recording keeps all 2,701 moments,
+which take about 10 MB, so going to one needs no simulation.
 
 The page uses Stet's look, icons, dialog and shortcuts. It leaves out toasts, because an alert has to
 last exactly as long as its cause, and a toast goes when it times out or is dismissed. It leaves out
-the shortcuts' help sheet too, since each valve's key is written on the valve. The timeline is the
-browser's own slider, since range_slider has two thumbs.
+the shortcuts' help sheet too, since each key is written on its valve or gauge. The timeline is the
+browser's own slider, since range_slider has two thumbs. A refused douse is no toast either, since its
+reason belongs on the gauge.
