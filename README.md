@@ -98,9 +98,10 @@ claims are in site/src/rules/flight.stet and the files that it imports.
   and if the tile was at least a degree hotter, it gets cooler and the coolant gets warmer.
 
 Steering changes only the aim, and a press only the valve. After the landing, a tick changes nothing.
-No urgent alert is listed after one that can wait, though which alerts are raised is only tested.
+No urgent alert is listed after one that can wait. Which alerts are raised, and which of them count
+as urgent, is only tested.
 
-A douse comes between two ticks, and these hold for every one.
+A douse comes between two ticks. These hold for every douse.
 
 - **A douse costs exactly 50 units, and takes 10° off its crate, down to 5°.** It changes nothing
   else, and never warms a crate, since neither a crate nor the air is ever under 5°.
@@ -115,10 +116,12 @@ The recorder's claims are in site/src/rules/recording.stet, cabin.stet and recor
 - **Taking over starts from exactly the moment that it's given.** It keeps that moment and the earlier
   ones, drops the rest, and has the same troubles in store.
 - **The four rules of the brief hold from each moment to the next,** however often the flight has been
-  taken over or a crate doused. Here the closed pipe's rule is about tiles. For crates it's proved of
-  each douse, since a valve can be opened for one and shut again before the next moment.
-- **A flight that's taken over is practice from then on, and gives no landing to enter as a best.** A
-  new flight isn't practice, and does give one. The page enters a best only after it has been given one.
+  taken over or a crate doused. No tile thickens, the coolant adds up, a crate is lost only past its
+  limit, and a closed pipe cools no tile. A replay can still show a crate doused behind a shut valve,
+  if that was opened for the douse and shut again before the next tick.
+- **A practice flight has no score.** A new flight isn't practice, and one that's taken over is
+  practice from then on. The page enters a best only once it has a real flight's score. That it saves
+  that very score, with the right figures and only if it's better, is only tested.
 - **A crate's cause is settled in the tick that loses it,** by the rule above, and never changes. The
   time of its loss is the first moment at which it's lost.
 
@@ -128,19 +131,21 @@ The recorder's claims are in site/src/rules/recording.stet, cabin.stet and recor
   compiler hasn't ruled it out. A test flies generated moves down to the landing, to look for one.
 - They take the map as given: which tiles touch, which of them each pipe runs under, and which main
   feeds it. So too the fire's strength, which they take not to be negative, and when the flight lands.
-- "With no coolant" means what `Shield.burn` does, and "as the heat leaves them" means what
-  `Cabin.warm` does. Neither is given the valves or the tank. Within the bounds above, their sums are
-  only tested: the hot spot's shape, how fast a tile chars or leaks, and how fast the air or a
-  crate warms.
-- They end at the `Flight` and its `Recording`. No claim says what the page shows, which valve a
-  control presses, which crate it douses, or which moment it goes to or takes over.
+- "With no coolant" and "as the heat leaves them" are judged by the game's own sums for heat,
+  `Shield.burn` and `Cabin.warm`, which aren't given the valves or the tank. Beyond the bounds above,
+  those sums are only tested: the hot spot's shape, how fast a tile chars or leaks, and how fast the
+  air or a crate warms.
+- They say what a move does once it reaches the flight, but not that it gets there. Each drag, press
+  and douse goes through the page and then the recorder. That it arrives just once, for the valve or
+  crate that you chose, and that the next tick goes on from it, is only tested.
+- No claim says what the page shows, or which moment the timeline goes to or takes over.
 
 ## What's only tested
 
 - The map of the pipes and the crates' bays.
 - That an open pipe spares its tiles from wear.
 - How heat reaches the cabin and a crate, how long cracks and stuck valves last, and the alarms and
-  records.
+  best landings.
 - Which marks a replay has, and that watching leaves the landing and the deck as they were.
 - That a flight with no douse goes as it did before there were any. One landing on each mission is
   compared with figures taken then.
