@@ -47,3 +47,62 @@ All on the built page in Chromium, with touch emulated, and mostly with its fram
   clock. On a small or sideways phone, the valves cover part of the inner markers in flight.
 
 The sound wasn't tried.
+
+## 2027-01-08, at 588f156
+
+A second look at the same code, where the first didn't go. Four more bugs, all in the controls or the
+layout, and mostly on phones. No figure was seen to be wrong, and no best was lost.
+
+### Bugs
+
+1. **A drag that starts just beside a valve is ignored, and on many phones that's where the fire starts.**
+   - Input: by touch at 375 × 667, 360 × 640 or 844 × 390, begin a flight. Put a finger on the very
+     middle of the fire, and drag it out across the shield.
+   - Right answer: the fire follows. Dragging it is the brief's main control, and the first thing that
+     the game asks for.
+   - Seen: the fire stays put for the whole drag, and the alert still says "Drag the fire around".
+   - It happens by mouse too. At 1280 × 800, a drag from (675, 395), just off valve C's upper right,
+     does nothing, while one from (679, 391) or from the valve itself works. Such places are about 7%
+     of the starting hot spot at 844 × 390, and 2.5% at 1280 × 800.
+2. **Pause, Mute and the speed buttons ignore a tap while another finger steers.**
+   - Input: by touch at 390 × 800, begin a flight, keep one finger on the shield, and tap Pause with another.
+   - Right answer: the flight pauses. A valve or a gauge takes the same tap, and a phone has no P key.
+   - Seen: the clock runs on, even once both fingers are lifted. Mute and 1× do nothing either.
+3. **On the smallest sideways phone, a tap on a valve turns another valve, or none.**
+   - Input: by touch at 568 × 320, begin a flight, and tap the middle of each valve.
+   - Right answer: each tap turns its own valve, as it does at 640 × 360.
+   - Seen: the valves lie in a heap. A tap on 1 opens 2, one on 5 opens 6, and A, B and 3 don't turn.
+     Only about a quarter of A can be pressed.
+4. **On a sideways phone, opening the crates pushes the scarred shield away from its figures.**
+   - Input: by touch at 667 × 375, land Milk Run with `?flight=7`, untouched, and open all six crates.
+   - Right answer: a tile can be tapped and its figures read, since the brief has you inspect the shield.
+   - Seen: from the top of the page, there's only sky where the shield was. It now runs from 380 to
+     579 pixels down, and the figures from 104 to 208, so the whole shield and its figures no longer
+     fit in the window together. Measuring a lower tile takes a scroll each way. 844 × 390 is much the same.
+
+### For the owner to decide
+
+- **Should a drag outlast a pause?** Hold the fire with the mouse, and press P twice. The flight runs
+  again, but the drag steers nothing until the button is let go and pressed afresh.
+- **Should a short circuit sound when the cabin's already hot?** On Milk Run with `?flight=7`, untouched,
+  the one at 4:56 takes the place of the hot air alarm in silence. In a cool cabin, it sounds.
+
+### What was tried
+
+All on the built page in Chromium, with touch emulated, and mostly with its frames stepped by hand.
+
+- The sound, by its level and the pitches played, though not by ear: in flight, muted, paused, at the
+  splash, on deck, in a replay, in practice and after a reload. Fly it again plays the tune of a valve
+  shutting if the last flight ended with one open.
+- All 85 tiles on deck, by pointer after five flights, and by arrow keys. They agree with the count of
+  holes and the average. With every branch open and every main shut, or with just the chiller on, each
+  tile ended as in an untouched flight.
+- How long a crack takes to seal, a stuck valve to come free after 0, 3, 7 or 8 knocks, and the tank
+  to run dry. Each was as README.md or the gauge says.
+- A whole flight in real time, which took 180 seconds, and six in a row with a replay and practice after
+  each, in which memory stayed under 20 MB.
+- Storage that's full or blocked. The game goes on, and says that it couldn't save.
+- A double click or tap on Begin, Pause, the pause's Missions, Skip, Watch, Back to the deck and Fly it
+  again. Escape, the number pad, and keys while the timeline has the focus.
+- Each screen but the splashdown in eleven windows, from 568 × 320 to 3440 × 1440. Reduced motion, and
+  forced colors, in which a shut valve loses its disk and is hard to see.
