@@ -10,12 +10,6 @@ It's written in Stet, whose pages are experimental. It has been tried only in Ch
     stet prove
     stet test           # the page tests need Chromium
 
-## Open question
-
-- **Should a douse get past a shut valve?** Today it doesn't. A douse goes down the crate's pipe, and
-  the brief says that a closed pipe cools nothing beyond it. So it's refused until the valves that the
-  gauge names are open, and one that's stuck shut has to be freed first.
-
 ## How to play
 
 - **Drag the fire**, or use the arrow keys. A tile shrinks as it chars, and a thin one lets heat
@@ -67,6 +61,16 @@ troubles differ each time, unless you fly it again, or add a number to the addre
   on most flights of Milk Run, and on a rare one of Lunar Skip, such as flight 72. The balance stays.
 - **A flight and its recording don't outlast a reload, Start over or Missions,** and none of those asks
   first. Only the best landings and the mute setting are saved.
+- **A shut valve refuses a douse.** A douse goes down the crate's pipe, so the valves that the gauge
+  names have to be open, and one that's stuck shut has to be freed first.
+- **In a pause, a click or a tap on a gauge resumes the flight,** and douses nothing.
+- **A drag doesn't outlast a pause.** To steer again, let go and press afresh.
+- **A short circuit makes no new sound while the hot air alarm is on.**
+
+## Known limit
+
+On a sideways phone, opening the crates pushes the shield away from its figures, so measuring a tile
+can take a scroll.
 
 ## What's proved
 
