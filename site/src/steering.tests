@@ -1,5 +1,8 @@
 import test_tabs { BrowserTab, css, open_tab, wait }
-import ./helpers { Hold, begin_hold, is_aimed_at, is_blazing, point_at, press_at, start_flight }
+import ./helpers {
+  Hold, begin_hold, drag_across, is_aimed_at, is_blazing, open_valves, point_at, press_at,
+  start_flight,
+}
 
 with test_tabs
 
@@ -14,6 +17,26 @@ test "a drag moves the heat, which stays when the button is let go" {
   wait(20s)
   expect is_aimed_at(tab, Point { x: -3000 })
   expect is_blazing(tab, Point { x: -3000 }) and not is_blazing(tab, Point {})
+}
+
+test "on a phone, the fire can be dragged from where it starts" {
+  set_time_limit(120s)
+  (tab, (width, height)) = (start_flight(), each((375, 667), (360, 640), (844, 390)))
+  tab.resize(width, height)
+  expect tab.is_visible("Drag the fire around")
+  middle = tab.bounding_box(css("#stage")).width / 2.0
+  drag_across(tab, css("#stage"), (middle, middle), (middle, middle / 2.0), is_touch: true)
+  wait(400ms)
+  expect is_aimed_at(tab, Point { y: -2850 })
+  expect not tab.is_visible("Drag the fire around") and open_valves(tab).is_empty()
+}
+
+test "a mouse can drag the fire from just beside a valve" {
+  tab = start_flight()
+  drag_across(tab, css("main"), (675.0, 395.0), (720.0, 250.0), is_touch: false)
+  wait(400ms)
+  expect is_aimed_at(tab, Point { x: 1382, y: -3351 })
+  expect not tab.is_visible("Drag the fire around") and open_valves(tab).is_empty()
 }
 
 test "a drag off the shield aims at its edge" {
