@@ -1,4 +1,4 @@
-import test_tabs { BrowserTab, css, open_tab, wait }
+import test_tabs { BoundingBox, BrowserTab, css, open_tab, wait }
 import ./helpers {
   Hold, begin_hold, drag_across, is_aimed_at, is_blazing, open_valves, point_at, press_at,
   start_flight,
@@ -37,6 +37,47 @@ test "a mouse can drag the fire from just beside a valve" {
   wait(400ms)
   expect is_aimed_at(tab, Point { x: 1382, y: -3351 })
   expect not tab.is_visible("Drag the fire around") and open_valves(tab).is_empty()
+}
+
+// Each drag ends across the shield from the one before, so that an old aim can't pass for its own.
+fn expect_each_drag_steers(tab: BrowserTab, starts: [(F64, F64)], is_touch: Bool) {
+  stage = tab.bounding_box(css("#stage"))
+  for i, start in starts {
+    aim = Point { y: if i % 2 == 0 { -4400 } else { 4400 } }
+    end = (stage.x + stage.width / 2.0, stage.y + stage.width * (0.5 + F64(aim.y) / 11_400.0))
+    drag_across(tab, css("main"), start, end, is_touch: is_touch)
+    wait(200ms)
+    expect is_aimed_at(tab, aim) and open_valves(tab).is_empty()
+  }
+}
+
+// A place in a box, given as shares of its width and height.
+fn place_in(box: BoundingBox, across: F64, down: F64) -> (F64, F64) {
+  (box.x + across * box.width, box.y + down * box.height)
+}
+
+test "a drag steers and turns no valve, whatever it starts on or beside" {
+  set_time_limit(240s)
+  (tab, (width, height, is_touch)) = (start_flight(), each((360, 640, true), (900, 520, false)))
+  tab.resize(width, height)
+  var starts = List<(F64, F64)>()
+  for box in tab.bounding_boxes(css("#stage > *")) {
+    for (across, down) in [(0.5, 0.5), (0.08, 0.08), (0.92, 0.92)] {
+      starts.push(place_in(box, across, down))
+    }
+  }
+
+  expect_each_drag_steers(tab, starts, is_touch)
+}
+
+test "a drag steers and turns no valve, whatever else is held" {
+  set_time_limit(240s)
+  (tab, hold) = (start_flight(), each(Hold.all))
+  tab.resize(900, 600)
+  begin_hold(tab, hold)
+  starts =
+    [css("#stage"), "Main B", "Branch 2"].map(part => place_in(tab.bounding_box(part), 0.5, 0.5))
+  expect_each_drag_steers(tab, starts, true)
 }
 
 test "a drag off the shield aims at its edge" {

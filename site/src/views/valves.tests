@@ -1,5 +1,9 @@
+import math { tau }
 import test_tabs { BrowserTab, css, wait }
-import ../helpers { Hold, begin_hold, color_at, is_aimed_at, point_at, start_flight }
+import ../draw/vector { Vector }
+import ../helpers {
+  Hold, begin_hold, color_at, drag_across, is_aimed_at, open_valves, point_at, start_flight,
+}
 import ../rules/point { Point }
 
 with test_tabs
@@ -83,4 +87,42 @@ test "a drag that starts on a valve moves the fire, and leaves the valve alone" 
   expect is_aimed_at(tab, Point { x: -3000 }) and tab.attribute("Main B", "aria-pressed") == "false"
   if each(false, true) { tab.click("Main B") } else { tab.press_in("Main B", "enter") }
   expect tab.attribute("Main B", "aria-pressed") == "true"
+}
+
+test "a press turns its valve if it stays on the disk, and steers if it leaves it in any direction" {
+  set_time_limit(120s)
+  (tab, is_touch) = (start_flight(), each(false, true))
+  box = tab.bounding_box("Branch 1")
+  (middle, radius) =
+    (Vector { x: box.x + box.width / 2.0, y: box.y + box.height / 2.0 }, box.width / 2.0)
+  for eighth in 0..8 {
+    for (reach, is_drag) in [(0.85, false), (1.3, true)] {
+      to = middle + Vector.polar(F64(eighth) * tau / 8.0, reach * radius)
+      drag_across(tab, css("main"), (middle.x, middle.y), (to.x, to.y), is_touch: is_touch)
+      expect open_valves(tab).is_empty() == is_drag
+      expect tab.is_visible("Drag the fire around") != is_drag
+      if not is_drag { tab.press("1") }
+    }
+
+    for button in ["Pause", "Start over"] { tab.click(button) }
+    wait(600ms)
+  }
+}
+
+test "a drag goes on through a tap on a valve, even the one that it began on, but not through a pause" {
+  set_time_limit(120s)
+  (tab, hold) = (start_flight(), each(Hold.finger_drag, :drag_from_valve))
+  middle = tab.bounding_box(css("#stage")).width / 2.0
+  begin_hold(tab, hold)
+  tab.finger_down("Main B", 15.0, 15.0, finger: 2)
+  tab.finger_up(finger: 2)
+  for height in [middle / 2.0, middle * 1.5] {
+    tab.finger_move(css("#stage"), middle, height)
+    wait(400ms)
+    expect is_aimed_at(tab, Point { y: -2850 })
+    for _ in 0..2 { tab.press("p") }
+  }
+
+  tab.finger_up()
+  expect open_valves(tab) == ["B"]
 }
