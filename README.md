@@ -14,7 +14,8 @@ It's written in Stet, whose pages are experimental. It has been tried only in Ch
 
 - **Drag the fire**, or use the arrow keys. A tile shrinks as it chars, and a thin one lets heat
   through to the crate behind it. Holes heat the cabin, and so does fire outside the dotted ring.
-  If two fingers are on the shield, the later one steers.
+  A drag can start anywhere on the shield. One that starts on a valve steers once it leaves that valve,
+  and doesn't turn it. If two fingers are dragging, the later one steers.
 - **Press a valve**, or the key that's written on it. Mains A, B and C each feed two numbered
   branches, and 0 chills the cabin. Each running pipe spends five units in a second of flight.
 - **Press a crate's gauge to douse it,** or use **Q**, **W**, **E**, **R**, **T** and **Y**, in the gauges'

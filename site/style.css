@@ -33,7 +33,13 @@ canvas { position: absolute; inset: 0; width: 100%; height: 100%; }
   container-type: inline-size;
 }
 
-.pinned { position: absolute; translate: -50% -50%; --valve-size: max(5.4cqw, var(--least-valve-size, 30px)); }
+/* A press goes through what's pinned to the shield, unless it's on a valve's own disk. */
+.pinned {
+  position: absolute;
+  translate: -50% -50%;
+  pointer-events: none;
+  --valve-size: max(5.4cqw, var(--least-valve-size, 30px));
+}
 
 h1, h2, h3, p { margin: 0; }
 h1 { font-family: var(--font-heading); font-weight: 700; letter-spacing: 0.02em; text-transform: uppercase; }

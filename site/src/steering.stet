@@ -18,9 +18,8 @@ var lift_before_flight: Lift? = none
 
 var held_arrows = Set<Point>()
 
-// The pointers that are down on the shield. The latest one steers.
+// The pointers that are dragging the fire. The latest one steers.
 var dragging = List<Int>()
-pub live is_dragging = not @dragging.is_empty()
 
 pub table arrow(key: Str) -> Point? {
   "ArrowLeft"  => Point { x: -lead }
@@ -55,12 +54,15 @@ pub fn is_echo(event: PointerEvent) -> Bool {
     and (event.client_x - lift.x).hypot(event.client_y - lift.y) < double_press_pixels
 }
 
-pub fn aim_at(event: PointerEvent) {
+fn aim_at(event: PointerEvent) {
   if not is_echo(event) { game.steer(place_of(event)) }
 }
 
 pub fn grab(event: PointerEvent) {
-  if event.button != 0 { return }
+  if event.button == 0 { begin_drag(event) }
+}
+
+pub fn begin_drag(event: PointerEvent) {
   @dragging.push(event.id)
   aim_at(event)
 }

@@ -53,7 +53,6 @@ small, .notice { grid-area: 3 / 2; }
   overflow: hidden;
   box-shadow: 0 2px 8px #000a;
   font-size: max(3cqw, var(--least-marker-font, 12px));
-  pointer-events: none;
 }
 
 .pinned.in-danger { outline: calc(1.5 * var(--rim, 2px)) solid #fff; }

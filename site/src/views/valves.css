@@ -13,6 +13,7 @@
   color: #fff;
   font: 700 max(var(--valve-size, 38px) * 0.46, 11px) / 1 var(--font-sans);
   cursor: pointer;
+  pointer-events: auto;
   touch-action: none;
   transition: scale 0.1s, box-shadow 0.2s;
 }

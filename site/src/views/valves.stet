@@ -22,39 +22,47 @@ pub view ShieldValves() {
 
 pub view ValveButton(pipe: Pipe) {
   live valve = game.flight.plumbing.valve(pipe)
-  var is_held = false
-  var has_slid_off = false
-  var is_by_finger = false
+
+  // The pointers that went down on the valve, and haven't left it.
+  var pressing = Set<Int>()
+  var is_click_ignored = false
 
   fn begin_press(event: PointerEvent) {
-    @is_held = true
-    @has_slid_off = false
-    @is_by_finger = event.touch
+    if event.button == 0 { @pressing.add(event.id) }
   }
 
-  // The fire is often under a valve, so a press that slides off one is taken as a drag of the fire.
+  // The fire is often under a valve, so a press that slides off one becomes a drag of the fire.
   fn slide(event: PointerEvent) {
-    if pipe == :cabin or steering.is_dragging or not @is_held { return }
-    if not (0.0 <= event.x <= event.width and 0.0 <= event.y <= event.height) {
-      @has_slid_off = true
+    radius = event.width / 2.0
+    is_off = (event.x - radius).hypot(event.y - radius) > radius
+    if pipe != :cabin and is_off and @pressing.has(event.id) {
+      @pressing.swap_remove(event.id)
+      steering.begin_drag(event)
+    } else {
+      steering.drag(event)
     }
-
-    if @has_slid_off { steering.aim_at(event) }
   }
 
   fn turn(event: PointerEvent) {
-    if not @has_slid_off and not steering.is_echo(event) { game.press(pipe) }
+    if not steering.is_echo(event) { game.press(pipe) }
   }
 
   // A browser sends no click while another finger is down, so a tap counts as its finger lifts.
   fn end_press(event: PointerEvent) {
-    if @is_held and @is_by_finger { turn(event) }
-    @is_held = false
+    has_stayed = @pressing.has(event.id)
+    if has_stayed and event.touch { turn(event) }
+    @is_click_ignored = event.touch or not has_stayed
+    let_go(event)
+  }
+
+  fn let_go(event: PointerEvent) {
+    @pressing.swap_remove(event.id)
+    steering.let_go(event)
   }
 
   fn click(event: PointerEvent) {
     is_by_keyboard = event.click_count == 0
-    if is_by_keyboard { game.press(pipe) } else if not @is_by_finger { turn(event) }
+    if is_by_keyboard { game.press(pipe) } else if not @is_click_ignored { turn(event) }
   }
 
   <button
@@ -66,7 +74,7 @@ pub view ValveButton(pipe: Pipe) {
     on.pointerdown={begin_press(event)}
     on.pointermove={slide(event)}
     on.pointerup={end_press(event)}
-    on.pointercancel={@is_held = false}
+    on.pointercancel={let_go(event)}
     on.click={click(event)}
   >
     {pipe.mark}
