@@ -65,6 +65,11 @@ pub fn begin_hold(tab: BrowserTab, hold: Hold) {
   if hold == :drag_from_valve { tab.finger_move(css("#stage"), 100.0, 300.0) }
 }
 
+pub fn tap_with_second_finger(tab: BrowserTab, target: Str) {
+  tab.finger_down(target, 15.0, 15.0, finger: 2)
+  tab.finger_up(finger: 2)
+}
+
 pub fn color_at(tab: BrowserTab, place: Point) -> TestColor {
   (stage, canvas) = (tab.bounding_box(css("#stage")), tab.bounding_box(css("#sharp")))
   (x, y) = on_stage(tab, place)

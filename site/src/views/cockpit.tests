@@ -1,5 +1,8 @@
-import test_tabs { css, role, wait }
-import ../helpers { clock, is_aimed_at, start_flight }
+import test_tabs { BrowserTab, css, role, wait }
+import ../helpers {
+  Hold, begin_hold, clock, coolant, fly_to_the_end, is_aimed_at, open_valves, start_flight,
+  tap_with_second_finger,
+}
 import ../rules/point { Point }
 
 with test_tabs
@@ -11,8 +14,7 @@ test "while one finger steers, another can mute, change the pace and pause" {
   middle = tab.bounding_box(css("#stage")).width / 2.0
   tab.finger_down(css("#stage"), middle, middle * 1.5)
   for button in ["Mute", "1×"] {
-    tab.finger_down(button, 15.0, 15.0, finger: 2)
-    tab.finger_up(finger: 2)
+    tap_with_second_finger(tab, button)
     expect tab.attribute(button, "aria-pressed") == "true"
   }
 
@@ -24,4 +26,98 @@ test "while one finger steers, another can mute, change the pace and pause" {
   for finger in each([2, 1], [1, 2]) { tab.finger_up(finger: finger) }
   wait(2s)
   expect tab.is_visible(role(:dialog, "Paused")) and clock(tab) == "8:58"
+}
+
+// The names of the header's buttons that are on.
+fn switched_on(tab: BrowserTab) -> List<Text> {
+  var names = List<Text>()
+  for name in ["1×", "3×", "6×", "Mute"] {
+    if tab.attribute(name, "aria-pressed") == "true" { names.push(name) }
+  }
+
+  names
+}
+
+test "each tap on the header or the help works just its own button, once, whatever else is held" {
+  set_time_limit(240s)
+  (tab, hold) = (start_flight(), each(Hold.all))
+  tab.resize(900, 700)
+  begin_hold(tab, hold)
+  for (button, expected) in [("Mute", "3× Mute"), ("6×", "6× Mute"), ("Mute", "6×"), ("1×", "1×")] {
+    tap_with_second_finger(tab, button)
+    expect switched_on(tab).join(" ") == expected
+  }
+
+  for button in ["Pause", "Resume"] {
+    tap_with_second_finger(tab, button)
+    wait(600ms)
+    expect tab.is_visible("Resume") == (button == "Pause")
+  }
+
+  expect switched_on(tab) == ["1×"] and open_valves(tab).is_empty()
+  expect coolant(tab) == "3,600 left, 0 spent"
+}
+
+test "a second finger that slides off a button, or is interrupted, doesn't press it" {
+  tab = start_flight()
+  begin_hold(tab, :finger_drag)
+  tab.finger_down("Mute", 15.0, 15.0, finger: 2)
+  tab.finger_move("Mute", 15.0, 90.0, finger: 2)
+  tab.finger_up(finger: 2)
+  tab.finger_down("Mute", 15.0, 15.0, finger: 2)
+  tab.cancel_touch()
+  expect switched_on(tab) == ["3×"]
+  tab.tap("Mute")
+  expect switched_on(tab) == ["3×", "Mute"]
+}
+
+// Pause gives way to the help's backdrop, and Resume to the bare shield.
+test "a double tap on Pause or Resume counts once, with another finger down or without" {
+  set_time_limit(120s)
+  tab = start_flight()
+  if each(false, true) { tab.finger_down(css("main"), 3.0, 3.0) }
+  for button in ["Pause", "Resume"] {
+    box = tab.bounding_box(button)
+    for _ in 0..2 {
+      // While the help is open, all of the window counts as part of it.
+      layer = if tab.is_visible("Resume") { css("dialog") } else { css("main") }
+      corner = tab.bounding_box(layer)
+      tab.finger_down(layer, box.x + 15.0 - corner.x, box.y + 15.0 - corner.y, finger: 2)
+      tab.finger_up(finger: 2)
+    }
+
+    expect tab.is_visible("Resume") == (button == "Pause")
+    wait(600ms)
+  }
+
+  expect is_aimed_at(tab, Point {})
+}
+
+test "the buttons of every other screen take a tap while another finger is down" {
+  set_time_limit(480s)
+  tab = start_flight()
+  fly_to_the_end(tab)
+  tab.finger_down(css("main"), 3.0, 3.0)
+  for (button, outcome) in [
+    ("Skip", css(".recovery")),
+    ("Open the Food crate", css(".fate")),
+    (css("[aria-label=Show] :last-child"), css("[aria-label=Show] :last-child[aria-pressed=true]")),
+    ("Watch the flight", css(".watching")),
+    ("Back to the deck", css(".recovery")),
+    ("Watch the flight", css(".watching")),
+    ("First hole at 7:09", css("[role=timer]", text: "7:09")),
+    ("Forward one second", css("[role=timer]", text: "7:08")),
+    ("Back one second", css("[role=timer]", text: "7:09")),
+    ("Play", role(:button, "Stop")),
+    ("Take over here", role(:dialog, "Paused")),
+    ("Start over", css("[role=timer]", text: "9:00")),
+    ("Pause", role(:dialog, "Paused")),
+    ("Missions", css(".briefing")),
+    (css(".mission:last-child"), css(".mission:last-child[aria-pressed=true]")),
+    ("Begin reentry", css(".cockpit h1", text: "Mars Express")),
+  ] {
+    expect not tab.is_visible(outcome)
+    tap_with_second_finger(tab, button)
+    expect tab.is_visible(outcome)
+  }
 }
