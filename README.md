@@ -29,6 +29,7 @@ It's written in Stet, whose pages are experimental. It has been tried only in Ch
 - **A crack** seals after six seconds of coolant while its tile isn't charring. **A stuck valve**
   comes free after forty seconds, and each press takes five off that.
 - **P** pauses and shows the help, and **M** mutes. The nine minutes pass in three, or choose 1× or 6×.
+- **A tap works any button, once, whatever another finger is doing,** so you can pause while you steer.
 - **Alarms** that you can act on are listed ahead of advice.
 - For half a second after a press starts or resumes the flight, another in the same place is ignored.
 
@@ -172,7 +173,8 @@ tunes of the flight are asked for, but not how they sound.
 It's all in site/src. rules/ is the simulation, in whole numbers and with no vars or views. draw/
 paints the canvas, and views/ has the screens. game.stet holds the state and the clock, and the
 files beside it handle input, dousing, the replay and sound. A recording keeps all 2,701 moments,
-which take about 10 MB, so going to one needs no simulation.
+which take about 10 MB, so going to one needs no simulation. Draw a new button with views/button.stet,
+since a bare one misses a tap while another finger is down.
 
 The page uses Stet's look, icons, dialog and shortcuts. It leaves out toasts, because an alert has to
 last exactly as long as its cause, and a toast goes when it times out or is dismissed. It leaves out

@@ -6,6 +6,7 @@ import ./speaker { Audio, WebAudio }
 import ./steering
 import ./views/backdrop { Backdrop }
 import ./views/briefing { Briefing }
+import ./views/button
 import ./views/cockpit { Cockpit }
 import ./views/descent { Descent }
 import ./views/pause { PauseDialog }
@@ -21,6 +22,7 @@ view Page() {
     class="dark"
     on.keydown={keys.press(event)}
     on.keyup={steering.release_key(event)}
+    on.pointerdown={button.note_touch(event)}
     on.pointerup={steering.note_lift(event)}
   >
     <Backdrop/>

@@ -35,7 +35,13 @@ pub fn press_at(tab: BrowserTab, target: Str, x: F64, y: F64, is_touch: Bool) {
 }
 
 // By touch it's the second finger, so that the first can be held somewhere.
-pub fn drag_across(tab: BrowserTab, target: Str, from: (F64, F64), to: (F64, F64), is_touch: Bool = true) {
+pub fn drag_across(
+  tab: BrowserTab,
+  target: Str,
+  from: (F64, F64),
+  to: (F64, F64),
+  is_touch: Bool = true,
+) {
   if is_touch {
     tab.finger_down(target, from.0, from.1, finger: 2)
     tab.finger_move(target, to.0, to.1, finger: 2)

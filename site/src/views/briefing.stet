@@ -3,6 +3,7 @@ import icons { Icon }
 import ../game
 import ../rules/mission { Mission }
 import ../sound
+import ./button { Button }
 import ./cargo { CrateMarkers }
 import ./instruments { FireProfile }
 
@@ -27,7 +28,7 @@ pub view Briefing() {
       <div class="missions" role="group" aria-label="Mission">
         for mission in Mission.all { <MissionCard mission={mission}/> }
       </div>
-      <button class="primary begin" autofocus on.click={begin()}>"Begin reentry"</button>
+      <Button class="primary begin" autofocus on.press={begin()}>"Begin reentry"</Button>
     </div>
   </div>
 }
@@ -58,10 +59,10 @@ pub view Lessons() {
 }
 
 view MissionCard(mission: Mission) {
-  <button
+  <Button
     class="plain panel mission"
     aria-pressed={game.mission == mission}
-    on.click={game.choose(mission)}
+    on.press={game.choose(mission)}
   >
     <FireProfile mission={mission}/>
     <b>{mission.title}</b>
@@ -71,5 +72,5 @@ view MissionCard(mission: Mission) {
         "Best: {best.saved} of 6, with {best.coolant_left.with_commas()} coolant left"
       </small>
     }
-  </button>
+  </Button>
 }

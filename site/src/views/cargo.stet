@@ -9,6 +9,7 @@ import ../rules/crate { Crate, Kind }
 import ../rules/flight { Outcome, douse_cost }
 import ../rules/units { whole_degrees }
 import ../steering
+import ./button { Button }
 import ./instruments { Bar }
 
 pub table kind_icon(kind: Kind) -> icons.Drawing {
@@ -63,35 +64,13 @@ view CrateGauge(crate: Crate) {
 
 // It lies over the whole of its gauge.
 view DouseButton(kind: Kind) {
-  var fingers = Set<Int>()
-  var is_by_finger = false
-
-  fn begin_press(event: PointerEvent) {
-    @is_by_finger = event.touch
-    if event.touch { @fingers.add(event.id) }
-  }
-
-  // A browser sends no click while another finger is down, so a tap counts as its finger lifts.
-  fn end_press(event: PointerEvent) {
-    is_inside = 0.0 <= event.x <= event.width and 0.0 <= event.y <= event.height
-    if @fingers.has(event.id) and is_inside and not steering.is_echo(event) { dousing.douse(kind) }
-    @fingers.swap_remove(event.id)
-  }
-
-  fn click(event: PointerEvent) {
-    is_by_keyboard = event.click_count == 0
-    if is_by_keyboard or not (@is_by_finger or steering.is_echo(event)) { dousing.douse(kind) }
-  }
-
-  <button
+  <Button
     class="plain douse"
+    takes_any_lift={true}
     disabled={game.phase == :watching}
     aria-label="Douse {kind.label}"
-    on.pointerdown={begin_press(event)}
-    on.pointerup={end_press(event)}
-    on.pointercancel={@fingers.swap_remove(event.id)}
-    on.click={click(event)}
-  ></button>
+    on.press={if not steering.is_echo(value) { dousing.douse(kind) }}
+  />
 }
 
 fn describe(outcome: Outcome, crate: Crate) -> Text {

@@ -9,7 +9,7 @@
 header { grid-area: top; display: flex; align-items: center; gap: 6px 24px; padding-block: 8px; }
 h1 { font-size: 1.5rem; white-space: nowrap; }
 .controls { display: flex; flex: none; align-items: center; gap: 2px; }
-.segmented button { padding-inline: 8px; }
+.segmented :global(button) { padding-inline: 8px; }
 .left { grid-area: left; display: flex; flex-direction: column; gap: inherit; }
 .right { grid-area: right; }
 

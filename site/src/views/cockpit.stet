@@ -5,6 +5,7 @@ import ../replay
 import ../sound
 import ../steering
 import ./alert_list { AlertList }
+import ./button { Button }
 import ./cargo { CargoGauges, CrateMarkers }
 import ./instruments { CabinGauge, CoolantGauge, Countdown }
 import ./recorder { PlayButtons, Recorder }
@@ -39,17 +40,17 @@ view Controls() {
       <PlayButtons/>
     } else {
       <Speed chosen={game.pace} on.choose={game.set_pace(value)}/>
-      <button
+      <Button
         class="ghost icon"
         aria-label="Mute"
         aria-pressed={sound.is_muted}
-        on.click={sound.toggle()}
+        on.press={sound.toggle()}
       >
         <Icon name={if sound.is_muted { icons.volume_x } else { icons.volume_2 }}/>
-      </button>
-      <button class="ghost icon" aria-label="Pause" on.click={game.pause()}>
+      </Button>
+      <Button class="ghost icon" aria-label="Pause" on.press={game.pause()}>
         <Icon name={icons.pause}/>
-      </button>
+      </Button>
     }
   </div>
 }
@@ -57,7 +58,7 @@ view Controls() {
 view Speed(chosen: Int, on.choose: Int) {
   <div class="segmented" role="group" aria-label="Speed">
     for pace in [1, 3, 6] {
-      <button aria-pressed={pace == chosen} on.click={on.choose(pace)}>"{pace}×"</button>
+      <Button aria-pressed={pace == chosen} on.press={on.choose(pace)}>"{pace}×"</Button>
     }
   </div>
 }

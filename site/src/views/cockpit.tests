@@ -54,6 +54,12 @@ test "each tap on the header or the help works just its own button, once, whatev
     expect tab.is_visible("Resume") == (button == "Pause")
   }
 
+  // Letting go isn't a press outside the help.
+  tap_with_second_finger(tab, "Pause")
+  wait(600ms)
+  if hold == :mouse_drag { tab.pointer_up() } else { tab.finger_up() }
+  expect tab.is_visible("Resume")
+  tab.press("p")
   expect switched_on(tab) == ["1×"] and open_valves(tab).is_empty()
   expect coolant(tab) == "3,600 left, 0 spent"
 }

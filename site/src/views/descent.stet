@@ -1,6 +1,7 @@
 // The words over the splashdown.
 import ../draw/splashdown { seconds_to_splash }
 import ../game
+import ./button { Button }
 
 pub view Descent() {
   <div class="screen descent">
@@ -8,6 +9,6 @@ pub view Descent() {
       if game.seconds_since_fire < seconds_to_splash { "Three good chutes" } else { "Splashdown" }
     </h1>
     <div id="stage"></div>
-    <button on.click={game.recover()}>"Skip"</button>
+    <Button on.press={game.recover()}>"Skip"</Button>
   </div>
 }

@@ -5,6 +5,7 @@ import ../game
 import ../replay
 import ../rules/marks { Mark, Mishap, marks_of }
 import ../rules/units { countdown_text, flight_ticks }
+import ./button { Button }
 import ./cargo { kind_icon }
 
 fn mishap_icon(mishap: Mishap) -> icons.Drawing {
@@ -43,16 +44,16 @@ pub view MarkList() {
 
 view MarkButton(mark: Mark, left: F64, width: F64) {
   <div class="place" style.left="{left}%" style.width="{width}%">
-    <button
+    <Button
       class="plain"
       class.loss={mark.mishap is :loss(_, _)}
       aria-label={mark.title()}
       aria-pressed={replay.mark == mark}
-      on.click={replay.choose(mark)}
+      on.press={replay.choose(mark)}
     >
       <Icon name={mishap_icon(mark.mishap)}/>
       <b>{countdown_text(mark.tick)}</b>
       <span class="name">{mark.mishap.title()}</span>
-    </button>
+    </Button>
   </div>
 }

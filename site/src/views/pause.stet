@@ -8,6 +8,7 @@ import ../rules/flight { douse_cost }
 import ../rules/shield { tank_temperature }
 import ../rules/units { countdown_text, whole_degrees }
 import ./briefing { Lessons }
+import ./button { Button }
 
 pub view PauseDialog() {
   <dialog.Dialog aria-label="Paused" on.close={game.resume()} on.keydown={keys.press(event)}>
@@ -33,9 +34,9 @@ pub view PauseDialog() {
         " mutes."
       </p>
       <div class="row">
-        <button class="primary" autofocus on.click={game.resume()}>"Resume"</button>
-        <button on.click={game.start_over()}>"Start over"</button>
-        <button on.click={game.return_to_briefing()}>"Missions"</button>
+        <Button class="primary" autofocus on.press={game.resume()}>"Resume"</Button>
+        <Button on.press={game.start_over()}>"Start over"</Button>
+        <Button on.press={game.return_to_briefing()}>"Missions"</Button>
       </div>
     </div>
   </dialog.Dialog>

@@ -7,6 +7,6 @@ b { color: var(--ink); }
 @media (max-width: 1000px), (max-height: 620px) {
   .recorder { padding-top: 0; }
   footer { gap: 4px; }
-  footer button { height: 38px; padding-inline: 7px; font-size: 0.8rem; }
+  footer :global(button) { height: 38px; padding-inline: 7px; font-size: 0.8rem; }
   p { font-size: 0.7rem; }
 }

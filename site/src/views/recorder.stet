@@ -3,27 +3,28 @@ import icons { Icon }
 import ../game
 import ../replay
 import ../rules/units { countdown_text, flight_ticks, ticks_per_second }
+import ./button { Button }
 import ./mark_list { MarkList }
 
 pub view PlayButtons() {
-  <button class="ghost icon" aria-label="Back one second" on.click={replay.step(-ticks_per_second)}>
+  <Button class="ghost icon" aria-label="Back one second" on.press={replay.step(-ticks_per_second)}>
     <Icon name={icons.step_back}/>
-  </button>
-  <button
+  </Button>
+  <Button
     class="primary icon"
     autofocus
     aria-label={if replay.is_playing { "Stop" } else { "Play" }}
-    on.click={replay.play_or_stop()}
+    on.press={replay.play_or_stop()}
   >
     <Icon name={if replay.is_playing { icons.pause } else { icons.play }}/>
-  </button>
-  <button
+  </Button>
+  <Button
     class="ghost icon"
     aria-label="Forward one second"
-    on.click={replay.step(ticks_per_second)}
+    on.press={replay.step(ticks_per_second)}
   >
     <Icon name={icons.step_forward}/>
-  </button>
+  </Button>
 }
 
 pub view Recorder() {
@@ -31,7 +32,7 @@ pub view Recorder() {
     <Timeline/>
     <MarkList/>
     <footer>
-      <button on.click={game.return_to_deck()}>"Back to the deck"</button>
+      <Button on.press={game.return_to_deck()}>"Back to the deck"</Button>
       <p role="status">
         if replay.mark is some(mark) {
           <b>{mark.title()}</b>
@@ -39,9 +40,9 @@ pub view Recorder() {
           "Choose a mark to see what went wrong."
         }
       </p>
-      <button class="primary" disabled={not game.can_take_over} on.click={game.take_over()}>
+      <Button class="primary" disabled={not game.can_take_over} on.press={game.take_over()}>
         "Take over here"
-      </button>
+      </Button>
     </footer>
   </section>
 }

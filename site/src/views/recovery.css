@@ -16,12 +16,12 @@ dl { display: grid; grid-template-columns: 1fr; gap: 4px; margin: 0; }
 .figure { display: flex; justify-content: space-between; gap: 6px; }
 dt { color: var(--faint); font-weight: 400; }
 dd { margin: 0; font-weight: 600; font-variant-numeric: tabular-nums; white-space: nowrap; }
-.segmented button { flex: 1; padding-inline: 6px; white-space: nowrap; }
+.segmented :global(button) { flex: 1; padding-inline: 6px; white-space: nowrap; }
 
 @media (orientation: portrait) {
   .recovery { grid-template: "top" "stage" "reports" "crates" 1fr / minmax(0, 1fr); }
   .reports { grid-template-columns: 1fr 1fr; }
   h1 { font-size: 1.1rem; }
   .choices { flex-grow: 1; }
-  .choices button { flex-grow: 1; padding-inline: 8px; }
+  .choices :global(button) { flex-grow: 1; padding-inline: 8px; }
 }

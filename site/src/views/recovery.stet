@@ -5,6 +5,7 @@ import ../inspection
 import ../rules/pipes { pipe_under }
 import ../rules/tile { Tile }
 import ../rules/units { millimeters_text, whole_degrees }
+import ./button { Button }
 import ./cargo { CrateMarkers }
 import ./unpacking { Unpacking }
 
@@ -14,9 +15,9 @@ pub view Recovery() {
       <h1>{game.flight.mission.title}</h1>
       if game.recording.is_practice { <span class="tag">"Practice"</span> }
       <div class="choices">
-        <button on.click={game.watch()}>"Watch the flight"</button>
-        <button on.click={game.start_over()}>"Fly it again"</button>
-        <button on.click={game.return_to_briefing()}>"Missions"</button>
+        <Button on.press={game.watch()}>"Watch the flight"</Button>
+        <Button on.press={game.start_over()}>"Fly it again"</Button>
+        <Button on.press={game.return_to_briefing()}>"Missions"</Button>
       </div>
     </header>
     <div
@@ -74,9 +75,9 @@ view FlightReport() {
     </dl>
     <div class="segmented" role="group" aria-label="Show">
       for lens in Lens.all {
-        <button aria-pressed={inspection.lens == lens} on.click={inspection.look_through(lens)}>
+        <Button aria-pressed={inspection.lens == lens} on.press={inspection.look_through(lens)}>
           {lens.label}
-        </button>
+        </Button>
       }
     </div>
   </section>

@@ -4,6 +4,7 @@ import ../game
 import ../inspection
 import ../rules/crate { Crate }
 import ../rules/units { countdown_text, whole_degrees }
+import ./button { Button }
 import ./cargo { kind_icon }
 import ./contents { contents_of }
 
@@ -37,18 +38,18 @@ pub view Unpacking() {
 view CrateOnDeck(crate: Crate) {
   live is_open = inspection.opened.has(crate.kind)
 
-  <button
+  <Button
     class="plain crate"
     class.lost={crate.is_lost}
     aria-expanded={@is_open}
     aria-label={if @is_open { none } else { "Open the {crate.kind.label} crate" }}
-    on.click={inspection.open(crate.kind)}
+    on.press={inspection.open(crate.kind)}
   >
     if @is_open { <Inside crate={crate}/> }
     <span class="lid" aria-hidden="true">
       <span><Icon name={kind_icon(crate.kind)}/>{crate.kind.label}</span>
     </span>
-  </button>
+  </Button>
 }
 
 view Inside(crate: Crate) {
