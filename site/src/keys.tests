@@ -1,5 +1,5 @@
-import test_tabs { BrowserTab, css }
-import ./helpers { start_flight }
+import test_tabs { BrowserTab, css, wait }
+import ./helpers { clock, coolant, degrees, start_flight }
 
 with test_tabs
 
@@ -42,4 +42,37 @@ test "each key does its own job and no other, and leaves the browser's shortcuts
     tab.press(key)
     expect switched_on(tab) == at_rest
   }
+}
+
+fn press_twice(tab: BrowserTab, key: Str) {
+  tab.press(key)
+  wait(100ms)
+  tab.press(key)
+}
+
+test "a double Enter on Resume douses nothing, but one more does a second later" {
+  tab = start_flight()
+  tab.press("c")
+  tab.click("Douse Living")
+  tab.press("p")
+  expect degrees(tab)[0] == 8 and coolant(tab) == "3,550 left, 50 spent"
+  press_twice(tab, "enter")
+  wait(900ms)
+  expect clock(tab) == "8:57" and coolant(tab) == "3,535 left, 65 spent"
+  wait(200ms)
+  tab.press("enter")
+  expect degrees(tab)[0] == 5 and coolant(tab) == "3,482 left, 118 spent"
+}
+
+test "a double Space or Enter on Resume neither turns a valve nor pauses, and B works at once" {
+  tab = start_flight()
+  tab.click("Main A")
+  tab.press("p")
+  press_twice(tab, "space")
+  expect switched_on(tab) == ["A"]
+  wait(1s)
+  tab.click("Pause")
+  press_twice(tab, "enter")
+  tab.press("b")
+  expect switched_on(tab) == ["A", "B"]
 }
