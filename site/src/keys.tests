@@ -1,5 +1,5 @@
 import test_tabs { BrowserTab, css, wait }
-import ./helpers { clock, coolant, degrees, start_flight }
+import ./helpers { clock, coolant, degrees, notices_shown, start_flight }
 
 with test_tabs
 
@@ -75,4 +75,64 @@ test "a double Space or Enter on Resume neither turns a valve nor pauses, and B 
   press_twice(tab, "enter")
   tab.press("b")
   expect switched_on(tab) == ["A", "B"]
+}
+
+// All that a press can change, and that the clock doesn't.
+fn settings(tab: BrowserTab) -> List<Text> {
+  switched_on(tab) + tab.texts(css(".segmented [aria-pressed=true]")) + notices_shown(tab)
+}
+
+// Leaves the focus on `control`, as a click on it would.
+fn pause_from(tab: BrowserTab, control: Str) {
+  tab.focus(control)
+  tab.press("p")
+}
+
+test "for half a second after Enter or Space starts the clock, neither works any control" {
+  set_time_limit(240s)
+  tab = start_flight()
+  tab.resize(640, 480)
+  (button, first, second) = each(
+    ("Resume", "enter", "space"),
+    ("Resume", "space", "enter"),
+    ("Start over", "enter", "enter"),
+  )
+
+  for control in ["Mute", "6×", "Main A", "Douse Food", "Pause"] {
+    pause_from(tab, control)
+    tab.press_in(button, first)
+    expected = settings(tab)
+    expect not tab.is_visible("Resume")
+    for delay in [0ms, 480ms] {
+      wait(delay)
+      tab.press(second)
+      expect settings(tab) == expected
+    }
+
+    wait(40ms)
+    tab.press(second)
+    expect settings(tab) != expected
+  }
+}
+
+test "an Enter or a Space that's held on past that half second presses nothing" {
+  set_time_limit(120s)
+  (tab, key, is_second_press) = (start_flight(), each("enter", "space"), each(false, true))
+  pause_from(tab, "Main A")
+  if is_second_press { tab.press(key) }
+  tab.key_down(key)
+  wait(600ms)
+  tab.key_repeat(key)
+  tab.key_up(key)
+  expect switched_on(tab).is_empty()
+  tab.press(key)
+  expect switched_on(tab) == ["A"]
+}
+
+test "Enter works at once after P or a click has resumed the flight" {
+  tab = start_flight()
+  pause_from(tab, "Main A")
+  if each(false, true) { tab.click("Resume") } else { tab.press("p") }
+  tab.press("enter")
+  expect switched_on(tab) == ["A"]
 }
