@@ -32,6 +32,8 @@ It's written in Stet, whose pages are experimental. It has been tried only in Ch
 - **A tap works any button, once, whatever another finger is doing,** so you can pause while you steer.
 - **Alarms** that you can act on are listed ahead of advice.
 - For half a second after a press starts or resumes the flight, another in the same place is ignored.
+  If Enter or Space pressed Resume or Start over, neither presses anything for that long. The other
+  keys work at once.
 
 There are three missions, and the browser remembers your best landing on each. The stowage and the
 troubles differ each time, unless you fly it again, or add a number to the address, as in `?flight=7`.

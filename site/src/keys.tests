@@ -125,6 +125,9 @@ test "an Enter or a Space that's held on past that half second presses nothing" 
   tab.key_repeat(key)
   tab.key_up(key)
   expect switched_on(tab).is_empty()
+
+  // Space resumes only as it's let go, so its half second may have just begun.
+  wait(600ms)
   tab.press(key)
   expect switched_on(tab) == ["A"]
 }

@@ -7,8 +7,8 @@ import ./rules/point { Point }
 // How far ahead of the hot spot an arrow key puts the aim.
 const lead = 400
 
-// The two halves of a double click or tap are at most this far apart.
-const double_press_ms = 500.0
+// The two halves of a double press are at most this far apart.
+pub const double_press_ms = 500.0
 const double_press_pixels = 30.0
 
 data Lift { x: F64, y: F64, time: F64 }

@@ -34,8 +34,10 @@ pub view PauseDialog() {
         " mutes."
       </p>
       <div class="row">
-        <Button class="primary" autofocus on.press={game.resume()}>"Resume"</Button>
-        <Button on.press={game.start_over()}>"Start over"</Button>
+        <Button class="primary" autofocus on.press={keys.note_start(value); game.resume()}>
+          "Resume"
+        </Button>
+        <Button on.press={keys.note_start(value); game.start_over()}>"Start over"</Button>
         <Button on.press={game.return_to_briefing()}>"Missions"</Button>
       </div>
     </div>
