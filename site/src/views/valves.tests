@@ -4,6 +4,7 @@ import ../draw/vector { Vector }
 import ../helpers {
   Hold, begin_hold, color_at, drag_across, is_aimed_at, open_valves, point_at, start_flight,
 }
+import ../rules/pipes { Pipe }
 import ../rules/point { Point }
 
 with test_tabs
@@ -125,4 +126,24 @@ test "a drag goes on through a tap on a valve, even the one that it began on, bu
 
   tab.finger_up()
   expect open_valves(tab) == ["B"]
+}
+
+fn tap_middle(tab: BrowserTab, valve: Str) {
+  box = tab.bounding_box(valve)
+  tab.finger_down(valve, box.width / 2.0, box.height / 2.0)
+  tab.finger_up()
+}
+
+test "on the smallest phone, either way up, a tap on each valve's middle opens just that one" {
+  set_time_limit(120s)
+  (tab, (width, height)) = (start_flight(), each((568, 320), (320, 568)))
+  tab.resize(width, height)
+  var opened = List<Text>()
+  for pipe in Pipe.all.filter(pipe => pipe != :cabin) {
+    tap_middle(tab, pipe.title())
+    opened.push(pipe.mark)
+    expect open_valves(tab) == opened
+  }
+
+  expect opened == ["A", "1", "2", "B", "3", "4", "C", "5", "6"]
 }
