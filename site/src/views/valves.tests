@@ -1,8 +1,9 @@
 import math { tau }
-import test_tabs { BrowserTab, css, wait }
+import test_tabs { BoundingBox, BrowserTab, css, wait }
 import ../draw/vector { Vector }
 import ../helpers {
-  Hold, begin_hold, color_at, drag_across, is_aimed_at, open_valves, point_at, start_flight,
+  Hold, begin_hold, color_at, drag_across, is_aimed_at, notices_shown, open_valves, point_at,
+  press_at, start_flight,
 }
 import ../rules/pipes { Pipe }
 import ../rules/point { Point }
@@ -90,12 +91,15 @@ test "a drag that starts on a valve moves the fire, and leaves the valve alone" 
   expect tab.attribute("Main B", "aria-pressed") == "true"
 }
 
+fn middle_of(box: BoundingBox) -> Vector {
+  Vector { x: box.x + box.width / 2.0, y: box.y + box.height / 2.0 }
+}
+
 test "a press turns its valve if it stays on the disk, and steers if it leaves it in any direction" {
   set_time_limit(120s)
   (tab, is_touch) = (start_flight(), each(false, true))
   box = tab.bounding_box("Branch 1")
-  (middle, radius) =
-    (Vector { x: box.x + box.width / 2.0, y: box.y + box.height / 2.0 }, box.width / 2.0)
+  (middle, radius) = (middle_of(box), box.width / 2.0)
   for eighth in 0..8 {
     for (reach, is_drag) in [(0.85, false), (1.3, true)] {
       to = middle + Vector.polar(F64(eighth) * tau / 8.0, reach * radius)
@@ -146,4 +150,56 @@ test "on the smallest phone, either way up, a tap on each valve's middle opens j
   }
 
   expect opened == ["A", "1", "2", "B", "3", "4", "C", "5", "6"]
+}
+
+// The shield is smallest at the edges of each layout, so these crowd round those.
+const windows = [
+  (568, 320), (568, 567), (568, 568), (568, 1400), (600, 320), (640, 360), (667, 375), (844, 390),
+  (1000, 320), (1001, 621), (1001, 1000), (3440, 320), (3440, 1440), (320, 568), (320, 1400),
+  (390, 800), (567, 568),
+]
+
+test "in every window from the smallest up, each valve is in sight, legible and clear of the rest" {
+  set_time_limit(120s)
+  tab = start_flight()
+  for (width, height) in windows {
+    tab.resize(width, height)
+    valves = tab.bounding_boxes(css(".valve"))
+    expect valves.size == 10 and not tab.overflows_horizontally(css(".screen"))
+    for valve in valves {
+      expect valve.width >= 20.0
+      expect valves.count(
+        other => (middle_of(other) - middle_of(valve)).length() < (other.width + valve.width) / 2.0
+      ) == 1
+    }
+
+    for valve in tab.bounding_boxes(css("#stage .valve")) {
+      expect valve.y + valve.height <= F64(height)
+    }
+  }
+}
+
+// A browser may aim a tap's click at a button that's only near the finger.
+test "a tap works only what's under it, even at the edge of a valve or a gauge" {
+  set_time_limit(240s)
+  tab = start_flight()
+  tab.resize(640, 360)
+  (upper, lower) = (tab.bounding_box("Branch 1"), tab.bounding_box("Branch 2"))
+  radius = upper.width / 2.0
+  for (place, opened) in [
+    (middle_of(upper) + Vector { x: radius + 2.0 }, ""),
+    (middle_of(upper) + Vector { x: radius - 2.0 }, "1"),
+    (middle_of(upper).mix(middle_of(lower), 0.3), ""),
+    (middle_of(upper).mix(middle_of(lower), 0.44), "1"),
+    (middle_of(upper).mix(middle_of(lower), 0.56), "1 2"),
+  ] {
+    press_at(tab, css("main"), place.x, place.y, true)
+    expect open_valves(tab).join(" ") == opened
+  }
+
+  gauge = tab.bounding_box("Douse Food")
+  for y in [0.5, gauge.height - 0.5] {
+    press_at(tab, "Douse Food", 60.0, y, true)
+    expect notices_shown(tab) == ["Pipe shut: open B"]
+  }
 }
