@@ -4,7 +4,8 @@ A game on a 2D canvas. Six sealed crates are falling home behind a shield of 85 
 shield into the heat, and share out the coolant as cracks, stuck valves and cabin alarms appear.
 After splashdown, measure the scars and open each crate to see what survived.
 
-It's written in Stet, whose pages are experimental. It has been tried only in Chromium.
+It's written in Stet, whose pages are experimental. It has been tried only in Chromium. The smallest
+windows are 568 × 320 and 320 × 568.
 
     stet run --watch    # serves the page, and prints its address
     stet prove

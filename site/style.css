@@ -38,7 +38,9 @@ canvas { position: absolute; inset: 0; width: 100%; height: 100%; }
   position: absolute;
   translate: -50% -50%;
   pointer-events: none;
-  --valve-size: max(5.4cqw, var(--least-valve-size, 30px));
+
+  /* Neighboring valves are just over a tenth of the stage apart. */
+  --valve-size: clamp(5.4cqw, var(--least-valve-size, 30px), 10cqw);
 }
 
 h1, h2, h3, p { margin: 0; }

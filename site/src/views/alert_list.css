@@ -23,3 +23,7 @@ small { color: var(--ink); }
 }
 
 @keyframes arrive { from { translate: -24px; background: var(--tone, var(--ember)); } }
+
+@media (orientation: landscape) and (max-width: 630px) {
+  li.panel { padding-block: 5px; font-size: 0.8rem; line-height: 1.1; }
+}

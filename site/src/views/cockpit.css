@@ -1,8 +1,9 @@
+/* In a narrow window the left column gives way, so that the shield has room for its valves. */
 .cockpit {
   grid-template:
     "top top top" auto
     "left stage right" 1fr
-    / clamp(190px, 21vw, 300px) minmax(0, 1fr) clamp(190px, 21vw, 300px);
+    / minmax(0, clamp(190px, 21vw, 300px)) minmax(220px, 1fr) clamp(190px, 21vw, 300px);
   user-select: none;
 }
 
@@ -36,4 +37,9 @@ h1 { font-size: 1.5rem; white-space: nowrap; }
   .left { display: grid; grid-template: auto 1fr / 1.15fr 1fr; }
   .watching { grid-template-areas: "top" "stage" "right" "left" "recorder"; }
   .watching #stage { width: min(100%, max(100dvh - 555px, 240px)); }
+}
+
+/* The stage has a margin of its own round the shield. */
+@media (orientation: landscape) and (max-width: 630px) {
+  .cockpit { column-gap: 0; }
 }

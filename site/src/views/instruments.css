@@ -18,3 +18,9 @@ svg { width: 100%; min-width: 0; height: 40px; }
   .gauge { row-gap: 2px; }
   svg { height: 28px; }
 }
+
+/* The column is narrow here. The cabin goes first, so that the chiller stays put as the coolant's lines wrap. */
+@media (orientation: landscape) and (max-width: 630px) {
+  .gauge { line-height: 1.1; }
+  .cabin { order: -1; column-gap: 2px; --valve-size: 32px; }
+}

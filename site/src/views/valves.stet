@@ -60,7 +60,9 @@ pub view ValveButton(pipe: Pipe) {
     steering.let_go(event)
   }
 
+  // A tap's click may come from a finger that was only near the valve.
   fn click(event: PointerEvent) {
+    if event.touch { return }
     is_by_keyboard = event.click_count == 0
     if is_by_keyboard { game.press(pipe) } else if not @is_click_ignored { turn(event) }
   }

@@ -179,6 +179,17 @@ test "in every window from the smallest up, each valve is in sight, legible and 
   }
 }
 
+test "on the smallest sideways phone, no valve moves as coolant runs, and an alert is in sight" {
+  tab = start_flight()
+  tab.resize(568, 320)
+  places = tab.bounding_boxes(css(".valve"))
+  for pipe in Pipe.all { tab.press(pipe.mark.lower_ascii()) }
+  wait(8s)
+  expect tab.bounding_boxes(css(".valve")) == places
+  title = tab.bounding_boxes(css("[role=log] b"))[0]
+  expect title.y + title.height <= 320.0
+}
+
 // A browser may aim a tap's click at a button that's only near the finger.
 test "a tap works only what's under it, even at the edge of a valve or a gauge" {
   set_time_limit(240s)
