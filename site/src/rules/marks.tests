@@ -52,3 +52,12 @@ test "every trouble has a mark, and so does each loss, at the time that the deck
     expect losses.size <= 1 and losses.first()?.tick == recording.lost_at(kind)
   }
 }
+
+test "a crack that falls on a hole has no mark" {
+  first = marks_of(landed(:orbit, 1)).map(mark => mark.title())
+  expect first.size == 11
+  expect first[0] == "Crack on Main A at 7:58" and first[10] == "Crack on Branch 1 at 3:40"
+  cracks = marks_of(landed(:orbit, 4)).filter(mark => mark.mishap is :trouble(:crack(_)))
+  expect cracks.map(mark => mark.title())
+    == ["Crack on Main A at 7:42", "Crack on Branch 2 at 2:32"]
+}
