@@ -10,6 +10,16 @@ import ../rules/units { countdown_text, whole_degrees }
 import ./briefing { Lessons }
 import ./button { Button }
 
+fn resume(event: PointerEvent) {
+  keys.note_start(event)
+  game.resume()
+}
+
+fn start_over(event: PointerEvent) {
+  keys.note_start(event)
+  game.start_over()
+}
+
 pub view PauseDialog() {
   <dialog.Dialog aria-label="Paused" on.close={game.resume()} on.keydown={keys.press(event)}>
     <div class="stack">
@@ -34,10 +44,8 @@ pub view PauseDialog() {
         " mutes."
       </p>
       <div class="row">
-        <Button class="primary" autofocus on.press={keys.note_start(value); game.resume()}>
-          "Resume"
-        </Button>
-        <Button on.press={keys.note_start(value); game.start_over()}>"Start over"</Button>
+        <Button class="primary" autofocus on.press={resume(value)}>"Resume"</Button>
+        <Button on.press={start_over(value)}>"Start over"</Button>
         <Button on.press={game.return_to_briefing()}>"Missions"</Button>
       </div>
     </div>
