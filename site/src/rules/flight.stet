@@ -195,6 +195,8 @@ pub fn Flight.advance(edit self) {
     old @has_landed() or @cabin.air >= air_left_alone(old @cabin)
   }
 
+  claim old @has_landed() or has_felt_its_trouble(self)
+
   // The clock runs until the landing, and after that nothing changes.
   claim if old @has_landed() { identical(self, old self) } else { @tick == old @tick + 1 }
   claim @mission == old @mission
@@ -272,7 +274,24 @@ pub fn Flight.trouble_due(self) -> Trouble? {
   @incidents.first_where(incident => incident.tick == @tick)?.trouble
 }
 
+pub spec fn is_suffering(flight: Flight, trouble: Trouble) -> Bool {
+  match trouble {
+    :crack(id) => flight.shield.tiles[id].is_cracked()
+    :jam(pipe) => flight.plumbing.valve(pipe).is_stuck()
+    :short_circuit => flight.cabin.shorted_for > 0
+  }
+}
+
+// A trouble shows as soon as it's due, unless it's a crack that has no tile left to crack.
+pub spec fn has_felt_its_trouble(flight: Flight) -> Bool {
+  trouble = flight.trouble_due() else return true
+  is_suffering(flight, trouble)
+    or (trouble is :crack(id) and flight.shield.tiles[id].thickness == 0)
+}
+
 fn Flight.suffer(edit self, trouble: Trouble) {
+  claim if old @trouble_due() == trouble { has_felt_its_trouble(self) }
+
   match trouble {
     :crack(id) => @shield.crack(id)
     :jam(pipe) => @plumbing.jam(pipe)

@@ -1,6 +1,6 @@
 // What went wrong in a flight, and when.
 import ./crate { Cause, Kind }
-import ./flight { Flight }
+import ./flight { Flight, has_felt_its_trouble, is_suffering }
 import ./pipes { pipe_under }
 import ./plan { Trouble }
 import ./recording { Recording }
@@ -11,11 +11,33 @@ pub type Mishap = trouble(Trouble) | first_hole | dry_tank | loss(Kind, Cause)
 // `tick` is the first moment that shows the mishap.
 pub data Mark { tick: Int, mishap: Mishap }
 
+// Someone who looks at this moment can see the mishap.
+spec fn is_shown(mishap: Mishap, moment: Flight) -> Bool {
+  match mishap {
+    :trouble(trouble) => is_suffering(moment, trouble)
+    :first_hole => moment.shield.hole_count() > 0
+    :dry_tank => moment.plumbing.tank.left == 0
+    :loss(kind, cause) => moment.cabin.crates[Int(kind)].lost_to == cause
+  }
+}
+
+spec fn are_all_shown(marks: [Mark], recording: Recording) -> Bool {
+  every mark in marks {
+    0 < mark.tick < recording.moments.size and is_shown(mark.mishap, recording.moments[mark.tick])
+  }
+}
+
 // The earliest come first.
 pub fn marks_of(recording: Recording) -> List<Mark> {
+  claim are_all_shown(result, recording)
+
   var marks = List<Mark>()
   for tick in 1..recording.moments.size {
+    invariant are_all_shown(marks, recording)
+
     for mishap in mishaps_between(recording.moments[tick - 1], recording.moments[tick]) {
+      invariant are_all_shown(marks, recording)
+
       marks.push(Mark { tick, mishap })
     }
   }
@@ -24,11 +46,16 @@ pub fn marks_of(recording: Recording) -> List<Mark> {
 }
 
 fn mishaps_between(earlier: Flight, now: Flight) -> List<Mishap> {
+  proved require has_felt_its_trouble(now)
+  claim every mishap in result { is_shown(mishap, now) }
+
   var mishaps = List<Mishap>()
   if now.trouble_due() is some(trouble) { mishaps.push(:trouble(trouble)) }
   if earlier.shield.hole_count() == 0 and now.shield.hole_count() > 0 { mishaps.push(:first_hole) }
   if earlier.plumbing.tank.left > 0 and now.plumbing.tank.left == 0 { mishaps.push(:dry_tank) }
   for i, crate in now.cabin.crates {
+    invariant every mishap in mishaps { is_shown(mishap, now) }
+
     if crate.lost_to is some(cause) and not earlier.cabin.crates[i].is_lost {
       mishaps.push(:loss(crate.kind, cause))
     }

@@ -1,3 +1,4 @@
+import ./alerts { alerts_of }
 import ./mission { Mission }
 import ./pipes { Pipe }
 
@@ -41,12 +42,26 @@ test "a douse has no mark of its own, but the tank that it empties has one" {
   expect titles(recording) == earlier + ["6:38 Tank ran dry"]
 }
 
-test "every trouble has a mark, and so does each loss, at the time that the deck gives" {
+test "each trouble has a mark and an alarm, but for a crack on a hole, and each loss has a mark" {
   set_time_limit(120s)
   mission = each(Mission.all)
   recording = landed(mission, each(0..8), opened: [:cabin])
   marks = marks_of(recording)
-  expect marks.count(mark => mark.mishap is :trouble(_)) == mission.trouble_count
+  on_holes = recording.moments.count(
+    moment => moment.trouble_due() is some(:crack(id)) and moment.shield.tiles[id].thickness == 0
+  )
+  expect marks.count(mark => mark.mishap is :trouble(_)) == mission.trouble_count - on_holes
+  for mark in marks {
+    :trouble(trouble) = mark.mishap else continue
+    alerts = alerts_of(recording.moments[mark.tick])
+    expect match trouble {
+      :crack(id) => alerts.any(alert => alert is :crack(pipe) and pipe.first <= id < pipe.end)
+      :jam(pipe) => alerts.any(alert => alert is :stuck(stuck, _) and stuck == pipe)
+      :short_circuit => alerts.has(:short_circuit)
+    }
+  }
+
+  // A loss is marked at the time that the deck gives.
   for kind in Kind.all {
     losses = marks.filter(mark => mark.mishap is :loss(lost, _) and lost == kind)
     expect losses.size <= 1 and losses.first()?.tick == recording.lost_at(kind)

@@ -4,7 +4,9 @@
 // The moments themselves are kept, and not the moves. So a replay works nothing out again, and can
 // neither drift from the flight nor lag behind a drag.
 import ./crate { Kind }
-import ./flight { Flight, Outcome, differs_only_by_moves, has_same_troubles, keeps_the_rules }
+import ./flight {
+  Flight, Outcome, differs_only_by_moves, has_felt_its_trouble, has_same_troubles, keeps_the_rules,
+}
 import ./mission { Mission }
 import ./pipes { Pipe }
 import ./point { Point }
@@ -21,6 +23,7 @@ pub type Recording {
   // throughout.
   claim every moment in @moments { has_same_troubles(@flight, moment) }
   claim every tick in 1..@moments.size { keeps_the_rules(@moments[tick], @moments[tick - 1]) }
+  claim every tick in 1..@moments.size { has_felt_its_trouble(@moments[tick]) }
 
 pub fn Recording.new(mission: Mission, seed: Int) -> Recording {
   claim identical(result.moments[0], result.flight) and result.flight.tick == 0
