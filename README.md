@@ -52,7 +52,8 @@ troubles differ each time, unless you fly it again, or add a number to the addre
   the buttons beside Play, step one second, and with Shift the keys step one tick, a fifth of that.
   **Home** and **End** go to the ends. A replay that was playing plays on from there.
 - **Marks** show each crack, stuck valve and short circuit, the first hole, the dry tank and each
-  loss. Choosing one stops the replay just after its tick, and names it.
+  loss. Choosing one stops the replay just after its tick, and names it. A crack that falls on a hole
+  never shows, so it has no mark.
 - **Take over here** starts a practice flight from any moment before 0:00. It starts paused, and as in
   any pause, the controls work once you resume. Practice never changes a best, and has a replay of
   its own from 9:00. Start over and Fly it again begin a real flight.
@@ -118,7 +119,7 @@ A douse comes between two ticks. These hold for every douse.
   and gives the first of those reasons. A refused one changes nothing, so no douse cools a crate
   beyond a closed pipe.
 
-The recorder's claims are in site/src/rules/recording.stet, cabin.stet and records.stet.
+The recorder's claims are in site/src/rules/recording.stet, marks.stet, cabin.stet and records.stet.
 
 - **A recording has one moment for each tick from 9:00, and each is the flight just as that tick left
   it.** No later move or tick changes one.
@@ -133,6 +134,8 @@ The recorder's claims are in site/src/rules/recording.stet, cabin.stet and recor
   that very score, with the right figures and only if it's better, is only tested.
 - **A crate's cause is settled in the tick that loses it,** by the rule above, and never changes. The
   time of its loss is the first moment at which it's lost.
+- **Every mark is for something that's so in its moment:** that tile is cracked and not a hole, that
+  valve is stuck, the cabin is shorting, there's a hole, the tank is dry, or that crate is lost to that cause.
 
 ### Where the proofs stop
 
@@ -155,7 +158,8 @@ The recorder's claims are in site/src/rules/recording.stet, cabin.stet and recor
 - That an open pipe spares its tiles from wear.
 - How heat reaches the cabin and a crate, how long cracks and stuck valves last, and the alarms and
   best landings.
-- Which marks a replay has, and that watching leaves the landing and the deck as they were.
+- That each mishap gets a mark, just once and at its first moment, and how the mark is worded.
+- That watching leaves the landing and the deck as they were.
 - That a flight with no douse goes as it did before there were any. One landing on each mission is
   compared with figures taken then.
 - That a press in a pause or a replay douses nothing.
@@ -166,7 +170,8 @@ The recorder's claims are in site/src/rules/recording.stet, cabin.stet and recor
   dotted ring. Other flights can differ: the autopilot saves only three on flight 75 of Mars Express.
 - All that the page shows and does. Page tests work it by mouse, touch and keys, and read back its
   figures and sample pixels of the shield. They read a crate's gauge, and its fate on deck, both at
-  its limit and a hair past it.
+  its limit and a hair past it. They drag from on and beside each valve, tap each screen's buttons with
+  another finger down, and measure the valves in seventeen windows. Touch is only emulated.
 
 The flames, the sky and the parachutes were checked only by eye. Tests check when the roar and the
 tunes of the flight are asked for, but not how they sound.

@@ -50,7 +50,11 @@ fn mishaps_between(earlier: Flight, now: Flight) -> List<Mishap> {
   claim every mishap in result { is_shown(mishap, now) }
 
   var mishaps = List<Mishap>()
-  if now.trouble_due() is some(trouble) { mishaps.push(:trouble(trouble)) }
+  if now.trouble_due() is some(trouble) {
+    has_hit_hole = trouble is :crack(id) and now.shield.tiles[id].is_burned_through()
+    if not has_hit_hole { mishaps.push(:trouble(trouble)) }
+  }
+
   if earlier.shield.hole_count() == 0 and now.shield.hole_count() > 0 { mishaps.push(:first_hole) }
   if earlier.plumbing.tank.left > 0 and now.plumbing.tank.left == 0 { mishaps.push(:dry_tank) }
   for i, crate in now.cabin.crates {
