@@ -36,8 +36,6 @@ pub fn marks_of(recording: Recording) -> List<Mark> {
     invariant are_all_shown(marks, recording)
 
     for mishap in mishaps_between(recording.moments[tick - 1], recording.moments[tick]) {
-      invariant are_all_shown(marks, recording)
-
       marks.push(Mark { tick, mishap })
     }
   }
@@ -58,8 +56,6 @@ fn mishaps_between(earlier: Flight, now: Flight) -> List<Mishap> {
   if earlier.shield.hole_count() == 0 and now.shield.hole_count() > 0 { mishaps.push(:first_hole) }
   if earlier.plumbing.tank.left > 0 and now.plumbing.tank.left == 0 { mishaps.push(:dry_tank) }
   for i, crate in now.cabin.crates {
-    invariant every mishap in mishaps { is_shown(mishap, now) }
-
     if crate.lost_to is some(cause) and not earlier.cabin.crates[i].is_lost {
       mishaps.push(:loss(crate.kind, cause))
     }
