@@ -1,17 +1,11 @@
-import test_tabs { BrowserTab, css, wait }
-import ./helpers { clock, coolant, degrees, notices_shown, start_flight }
+import test_tabs { css, wait }
+import ./helpers { clock, coolant, degrees, notices_shown, start_flight, valves_to_every_crate }
 
 with test_tabs
 
-fn start_with(valves: [Str]) -> BrowserTab {
-  tab = start_flight()
-  for key in valves { tab.press(key) }
-  tab
-}
-
 test "each key douses its own crate, once however long it's held" {
   set_time_limit(120s)
-  tab = start_with(["a", "b", "c", "1", "3", "5", "6"])
+  tab = start_flight(valves: valves_to_every_crate)
   for i, key in ["q", "w", "e", "r", "t", "y"] {
     tab.press("alt+{key}")
     tab.key_down(key)
@@ -29,7 +23,7 @@ test "each key douses its own crate, once however long it's held" {
 
 test "each press within a tick is a douse, and one in a pause is nothing" {
   set_time_limit(120s)
-  tab = start_with(["a", "1"])
+  tab = start_flight(valves: ["a", "1"])
   tab.click("1×")
   wait(10s)
   expect clock(tab) == "8:50" and degrees(tab)[4] == 19 and coolant(tab) == "3,500 left, 100 spent"
@@ -51,7 +45,7 @@ test "the last 50 units can douse a crate, and with fewer its gauge says why not
     (2s, "6:37", 10, "25 left, 3,575 spent", "Needs 50 coolant"),
   )
 
-  tab = start_with(["a", "1", "b", "3", "0"])
+  tab = start_flight(valves: ["a", "1", "b", "3", "0"])
   wait(47s)
   tab.click("1×")
   wait(delay)
@@ -61,7 +55,7 @@ test "the last 50 units can douse a crate, and with fewer its gauge says why not
 }
 
 test "a gauge names the valves that a douse needs, for two seconds after the latest press" {
-  tab = start_with(["1"])
+  tab = start_flight(valves: ["1"])
   for _ in 0..2 {
     tab.press("t")
     wait(1800ms)

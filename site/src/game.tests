@@ -1,6 +1,6 @@
 import test_tabs { BrowserTab, css, role, wait }
 import ./helpers {
-  clock, coolant, degrees, is_aimed_at, land_untouched, notices_shown, open_every_crate,
+  clock, coolant, degrees, go_on_deck, is_aimed_at, land_untouched, notices_shown, open_every_crate,
   open_valves, point_at, press_at, readings, start_flight,
 }
 
@@ -21,12 +21,8 @@ fn take_over_and_resume(tab: BrowserTab) {
 }
 
 // Lets the flight land, and returns all that the deck says about it.
-fn finish(tab: BrowserTab) -> List<Text> {
-  tab.click("6×")
-  tab.resize(480, 320)
-  while not tab.is_visible("Skip") { wait(5s) }
-  tab.resize(1280, 800)
-  tab.click("Skip")
+fn landing_report(tab: BrowserTab) -> List<Text> {
+  go_on_deck(tab)
   open_every_crate(tab)
   tab.texts(css("dd, .crate"))
 }
@@ -49,7 +45,7 @@ test "a better landing counts only once it's flown for real" {
   go_to(tab, 7, 0)
   take_over_and_resume(tab)
   tab.press("0")
-  practiced = finish(tab)
+  practiced = landing_report(tab)
   expect tab.is_visible("Practice") and tab.is_visible("3 of 6 survived.")
   expect tab.texts(css(".cause")) == [
     "Lost at 7:01 to heat through its tiles",
@@ -73,19 +69,19 @@ test "a better landing counts only once it's flown for real" {
   wait(20s)
   expect clock(tab) == "7:00" and not tab.is_visible("Practice")
   tab.press("0")
-  expect finish(tab) == practiced and not tab.is_visible("Practice")
+  expect landing_report(tab) == practiced and not tab.is_visible("Practice")
   expect best(tab) == ["Best: 3 of 6, with 1,500 coolant left"]
 }
 
 test "practice can be taken over in turn, which drops its later moves" {
   set_time_limit(480s)
   tab = start_flight()
-  untouched = finish(tab)
+  untouched = landing_report(tab)
   tab.click("Watch the flight")
   go_to(tab, 8, 0)
   take_over_and_resume(tab)
   for key in ["a", "b", "c", "0"] { tab.press(key) }
-  expect finish(tab) != untouched
+  expect landing_report(tab) != untouched
 
   tab.click("Watch the flight")
   marks = tab.texts(css(".marks button"))
@@ -95,7 +91,7 @@ test "practice can be taken over in turn, which drops its later moves" {
 
   go_to(tab, 8, 30)
   take_over_and_resume(tab)
-  expect finish(tab) == untouched and tab.is_visible("Practice")
+  expect landing_report(tab) == untouched and tab.is_visible("Practice")
 }
 
 test "taking over at 9:00 is still practice, but starting over from there counts" {
@@ -106,7 +102,7 @@ test "taking over at 9:00 is still practice, but starting over from there counts
   tab.click(if is_started_over { "Start over" } else { "Resume" })
   wait(20s)
   tab.press("0")
-  _ = finish(tab)
+  _ = landing_report(tab)
   expect tab.is_visible("3 of 6 survived.") and tab.is_visible("Practice") != is_started_over
   landing = if is_started_over { "3 of 6, with 1,500" } else { "0 of 6, with 3,600" }
   expect best(tab) == ["Best: {landing} coolant left"]
@@ -132,23 +128,22 @@ test "taking over after the last of many moves gives the very same landing" {
 
   for key in ["c", "6", "6", "0"] { tab.press(key) }
   expect clock(tab) == "6:36" and open_valves(tab) == ["C", "0"]
-  flown = finish(tab)
+  flown = landing_report(tab)
   tab.click("Watch the flight")
   go_to(tab, 6, 35)
   wait(200ms)
   expect is_aimed_at(tab, Point { x: -1500, y: -3000 })
   take_over_and_resume(tab)
-  expect tab.is_visible("Branch 6 is stuck shut") and finish(tab) == flown
+  expect tab.is_visible("Branch 6 is stuck shut") and landing_report(tab) == flown
 }
 
 test "a douse shows in the next moment of a replay, and taking over before that drops it" {
   set_time_limit(480s)
-  tab = start_flight()
-  tab.press("c")
+  tab = start_flight(valves: ["c"])
   tab.click("6×")
   wait(30s)
   tab.press("q")
-  flown = finish(tab)
+  flown = landing_report(tab)
   expect tab.texts(css(".cause"))[0] == "Lost at 5:44 to cabin air"
   expect tab.texts(css(".flight-report dd")) is [_, _, "2,750", "850"]
 
@@ -169,12 +164,12 @@ test "a douse shows in the next moment of a replay, and taking over before that 
   }
 
   take_over_and_resume(tab)
-  expect finish(tab) == flown
+  expect landing_report(tab) == flown
 
   tab.click("Watch the flight")
   go_to(tab, 6, 0)
   take_over_and_resume(tab)
-  _ = finish(tab)
+  _ = landing_report(tab)
   expect tab.texts(css(".cause"))[0] == "Lost at 5:52 to cabin air"
   expect tab.texts(css(".flight-report dd")) is [_, _, "2,700", "900"]
 }

@@ -3,12 +3,17 @@ import ./rules/crate { Kind }
 import ./rules/flight { Flight }
 import ./rules/point { Point }
 
-// Frames are few, so that a long wait is quick.
-pub fn start_flight(number: Int = 7) -> BrowserTab {
+// On flight 7, these valves lead to all six crates.
+pub const valves_to_every_crate: List<Text> = ["a", "b", "c", "1", "3", "5", "6"]
+
+// Begins a Milk Run, and presses the keys of these valves before its first tick. Frames are few, so
+// that a long wait is quick.
+pub fn start_flight(number: Int = 7, valves: [Text] = []) -> BrowserTab {
   tab = open_tab("/?flight={number}")
   tab.set_frame_rate(5)
   wait(400ms)
   tab.click("Begin reentry")
+  for key in valves { tab.press(key) }
   tab
 }
 
@@ -111,19 +116,32 @@ pub fn readings(tab: BrowserTab) -> List<Text> {
   tab.texts(css("[role=timer], .gauge, .cargo li, [role=log] li, .valve.stuck")) + open_valves(tab)
 }
 
-// The window is small meanwhile, since that makes its frames quicker to paint.
+fn seconds_left(tab: BrowserTab) -> Int {
+  [minutes, seconds] = clock(tab).split(':').list().filter_map(figure => figure.to_int()) else {
+    panic("the clock reads like 9:00")
+  }
+
+  60 * minutes + seconds
+}
+
+// Runs a flight or a replay down to 0:00, and one frame more. The window is small meanwhile, since
+// that makes its frames quicker to paint.
 pub fn fly_to_the_end(tab: BrowserTab) {
   tab.click("6×")
   tab.resize(480, 320)
-  wait(90_200ms)
+  wait(1s * seconds_left(tab) / 6 + 200ms)
   tab.resize(1280, 800)
+}
+
+pub fn go_on_deck(tab: BrowserTab) {
+  fly_to_the_end(tab)
+  tab.click("Skip")
 }
 
 // Flies flight 7 without touching anything, and goes on deck.
 pub fn land_untouched() -> BrowserTab {
   tab = start_flight()
-  fly_to_the_end(tab)
-  tab.click("Skip")
+  go_on_deck(tab)
   tab
 }
 
@@ -141,13 +159,12 @@ const stops = [
 // Moves the fire every twelve seconds and runs only the chiller, which saves some of the crates.
 // This flies that on the page, and again by the rules alone.
 pub fn land_after_circling(number: Int = 7) -> (BrowserTab, Flight) {
-  tab = start_flight(number: number)
+  tab = start_flight(number: number, valves: ["0"])
   tab.click("6×")
 
   // The stage is then 380 pixels wide, so that each stop falls on a whole pixel.
   tab.resize(900, 520)
   var flight = Flight(:orbit, number)
-  tab.press("0")
   flight.press(:cabin)
   for turn in 0..45 {
     point_at(tab, stops[turn % stops.size])

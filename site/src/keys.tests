@@ -51,8 +51,7 @@ fn press_twice(tab: BrowserTab, key: Str) {
 }
 
 test "a double Enter on Resume douses nothing, but one more does a second later" {
-  tab = start_flight()
-  tab.press("c")
+  tab = start_flight(valves: ["c"])
   tab.click("Douse Living")
   tab.press("p")
   expect degrees(tab)[0] == 8 and coolant(tab) == "3,550 left, 50 spent"

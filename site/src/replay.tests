@@ -1,6 +1,7 @@
 import test_tabs { css, wait }
 import ./helpers {
-  clock, fly_to_the_end, is_aimed_at, land_untouched, open_valves, point_at, readings, start_flight,
+  clock, fly_to_the_end, go_on_deck, is_aimed_at, land_untouched, open_valves, point_at, readings,
+  start_flight,
 }
 import ./rules/point { Point }
 
@@ -61,7 +62,7 @@ test "a replay shows what the flight showed, at whatever pace that was flown" {
   }
 
   expect open_valves(tab) == ["A", "1", "C", "0"]
-  fly_to_the_end(tab)
+  go_on_deck(tab)
   for button in ["Watch the flight", "Play"] { tab.click(button) }
   for flown in seen {
     wait(1s)

@@ -1,6 +1,7 @@
-import test_tabs { BrowserTab, css, wait }
+import test_tabs { css, wait }
 import ../helpers {
   Hold, begin_hold, clock, coolant, degrees, is_aimed_at, notices_shown, press_at, start_flight,
+  valves_to_every_crate,
 }
 import ../rules/point { Point }
 
@@ -28,16 +29,9 @@ test "on a phone, each gauge names its valves, and a loss moves nothing" {
   }
 }
 
-// On flight 7, these valves lead to all six crates.
-fn start_with_pipes_open() -> BrowserTab {
-  tab = start_flight()
-  for key in ["a", "b", "c", "1", "3", "5", "6"] { tab.press(key) }
-  tab
-}
-
 test "each gauge shows its key, and a click anywhere on it douses its own crate" {
   set_time_limit(120s)
-  tab = start_with_pipes_open()
+  tab = start_flight(valves: valves_to_every_crate)
   expect tab.texts(css(".gauge-key")) == ["Q", "W", "E", "R", "T", "Y"]
   for i, gauge in tab.bounding_boxes(css(".cargo li")) {
     share = F64(i) / 5.0
@@ -61,7 +55,7 @@ test "each gauge shows its key, and a click anywhere on it douses its own crate"
 
 test "each tap douses just once, whatever else is held, and a drag goes on" {
   set_time_limit(120s)
-  (tab, hold) = (start_with_pipes_open(), each(Hold.all))
+  (tab, hold) = (start_flight(valves: valves_to_every_crate), each(Hold.all))
   begin_hold(tab, hold)
   for tank in ["3,550 left, 50 spent", "3,500 left, 100 spent"] {
     tab.finger_down("Douse Living", 15.0, 15.0, finger: 2)
@@ -79,7 +73,7 @@ test "each tap douses just once, whatever else is held, and a drag goes on" {
 
 test "two fingers on a gauge are two douses, and one that slides off or is interrupted is none" {
   set_time_limit(120s)
-  tab = start_with_pipes_open()
+  tab = start_flight(valves: valves_to_every_crate)
   tab.finger_down("Douse Living", 15.0, 15.0)
   tab.finger_move("Douse Living", -60.0, 15.0)
   tab.finger_up()
@@ -100,7 +94,7 @@ test "two fingers on a gauge are two douses, and one that slides off or is inter
 // A press outside the help resumes the flight.
 test "a double press over a gauge in a pause douses nothing, but a later press does" {
   set_time_limit(120s)
-  (tab, is_touch) = (start_with_pipes_open(), each(false, true))
+  (tab, is_touch) = (start_flight(valves: valves_to_every_crate), each(false, true))
   gauge = tab.bounding_box("Douse Living")
   tab.press("p")
   wait(1s)

@@ -5,8 +5,7 @@ import ../rules/point { Point }
 with test_tabs
 
 test "a pause stops the clock, the coolant and the controls" {
-  tab = start_flight()
-  tab.press("a")
+  tab = start_flight(valves: ["a"])
   wait(2s)
   tab.press("p")
   tab.press("b")
@@ -38,8 +37,7 @@ test "leaving the tab pauses the flight" {
 }
 
 test "starting over refills the tank and shuts the valves" {
-  tab = start_flight()
-  tab.press("a")
+  tab = start_flight(valves: ["a"])
   wait(1s)
   tab.click("Pause")
   tab.click("Start over")

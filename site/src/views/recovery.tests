@@ -1,7 +1,7 @@
 import test_tabs { BrowserTab, css, open_tab, wait }
 import ../helpers {
-  color_at, fly_to_the_end, land_after_circling, land_untouched, open_every_crate, point_at,
-  start_flight,
+  color_at, fly_to_the_end, go_on_deck, land_after_circling, land_untouched, open_every_crate,
+  point_at, start_flight,
 }
 import ../rules/flight { Flight }
 import ../rules/point { Point }
@@ -12,8 +12,7 @@ with test_tabs
 // The fire is parked a little below the hub, and the chiller runs throughout. This flies that on
 // the page, and again by the rules alone.
 fn land_carelessly() -> (BrowserTab, Flight) {
-  tab = start_flight()
-  tab.press("0")
+  tab = start_flight(valves: ["0"])
   tab.press("down")
   fly_to_the_end(tab)
 
@@ -71,8 +70,7 @@ test "each crate keeps its secret until it's opened, and is sealed again for the
   tab.resize(360, 740)
   expect not tab.overflows_horizontally(css("html"))
   tab.click("Fly it again")
-  fly_to_the_end(tab)
-  tab.click("Skip")
+  go_on_deck(tab)
   expect tab.texts(css(".unpacking p")) == ["Open the crates. 6 still sealed."]
 }
 
@@ -101,8 +99,8 @@ test "a flight with no number keeps its stowage when it's flown again, and a new
   wait(400ms)
   tab.click("Begin reentry")
   stowage = tab.texts(css(".cargo small"))
-  fly_to_the_end(tab)
-  for button in ["Skip", "Fly it again"] { tab.click(button) }
+  go_on_deck(tab)
+  tab.click("Fly it again")
   expect tab.texts(css(".cargo small")) == stowage
   for button in ["Pause", "Missions", "Begin reentry"] { tab.click(button) }
   expect tab.texts(css(".cargo small")) != stowage
