@@ -1,5 +1,5 @@
 import test_tabs { BrowserTab, css, wait }
-import ./helpers { color_at, is_blazing, start_flight }
+import ./helpers { color_at, distance_to, is_blazing, start_flight }
 import ./rules/flight { Flight }
 import ./rules/point { Point }
 
@@ -45,11 +45,9 @@ test "a shut pipe and the dotted ring each have a light core and a dark edge" wi
 
 test "each crate's marker is over the tiles that protect it" with test_tabs {
   tab = start_flight()
-  (stage, markers) = (tab.bounding_box(css("#stage")), tab.bounding_boxes(css("#stage .marker")))
+  markers = tab.bounding_boxes(css("#stage .marker"))
   for i, crate in Flight(:orbit, 7).cabin.crates {
-    x = (markers[i].x + markers[i].width / 2.0 - stage.x) / stage.width * 11_400.0 - 5700.0
-    y = (markers[i].y + markers[i].height / 2.0 - stage.y) / stage.width * 11_400.0 - 5700.0
-    expect (x - F64(crate.bay.center().x)).hypot(y - F64(crate.bay.center().y)) < 20.0
+    expect distance_to(tab, markers[i], crate.bay.center()) < 20.0
   }
 }
 

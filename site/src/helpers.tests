@@ -1,4 +1,4 @@
-import test_tabs { BrowserTab, TestColor, css, open_tab, role, wait }
+import test_tabs { BoundingBox, BrowserTab, TestColor, css, open_tab, role, wait }
 import ./rules/crate { Kind }
 import ./rules/flight { Flight }
 import ./rules/point { Point }
@@ -17,10 +17,30 @@ pub fn start_flight(number: Int = 7, valves: [Text] = []) -> BrowserTab {
   tab
 }
 
+// How many of the shield's units the stage is across. The tests have a figure of their own, so that
+// they notice if the page's changes.
+const units_across_stage = 11_400.0
+
 // Where a place on the shield is, in pixels from the stage's corner.
 fn on_stage(tab: BrowserTab, place: Point) -> (F64, F64) {
   width = tab.bounding_box(css("#stage")).width
-  (width * (0.5 + F64(place.x) / 11_400.0), width * (0.5 + F64(place.y) / 11_400.0))
+  (
+    width * (0.5 + F64(place.x) / units_across_stage),
+    width * (0.5 + F64(place.y) / units_across_stage),
+  )
+}
+
+// The same place, in pixels from the window's corner.
+pub fn in_window(tab: BrowserTab, place: Point) -> (F64, F64) {
+  (stage, (x, y)) = (tab.bounding_box(css("#stage")), on_stage(tab, place))
+  (stage.x + x, stage.y + y)
+}
+
+// How far the middle of a box is from a place on the shield, in the shield's units.
+pub fn distance_to(tab: BrowserTab, box: BoundingBox, place: Point) -> F64 {
+  (x, y) = in_window(tab, place)
+  pixels = (box.x + box.width / 2.0 - x).hypot(box.y + box.height / 2.0 - y)
+  pixels * units_across_stage / tab.bounding_box(css("#stage")).width
 }
 
 pub fn point_at(tab: BrowserTab, place: Point) {
@@ -82,9 +102,8 @@ pub fn tap_with_second_finger(tab: BrowserTab, target: Str) {
 }
 
 pub fn color_at(tab: BrowserTab, place: Point) -> TestColor {
-  (stage, canvas) = (tab.bounding_box(css("#stage")), tab.bounding_box(css("#sharp")))
-  (x, y) = on_stage(tab, place)
-  tab.color_at(css("#sharp"), stage.x - canvas.x + x, stage.y - canvas.y + y)
+  (canvas, (x, y)) = (tab.bounding_box(css("#sharp")), in_window(tab, place))
+  tab.color_at(css("#sharp"), x - canvas.x, y - canvas.y)
 }
 
 // This looks a little off the tile's center, where its pipe doesn't hide it.
@@ -98,11 +117,16 @@ pub fn is_aimed_at(tab: BrowserTab, place: Point) -> Bool {
   color_at(tab, place) == TestColor { r: 255, g: 255, b: 255, a: 255 }
 }
 
-pub fn clock(tab: BrowserTab) -> Text { tab.texts(role(:timer))[0] }
+fn only_text(tab: BrowserTab, target: Str) -> Text {
+  [text] = tab.texts(target) else panic("the screen should have just one of these")
+  text
+}
+
+pub fn clock(tab: BrowserTab) -> Text { only_text(tab, role(:timer)) }
 
 pub fn open_valves(tab: BrowserTab) -> List<Text> { tab.texts(css(".valve[aria-pressed=true]")) }
 
-pub fn coolant(tab: BrowserTab) -> Text { tab.texts(css(".coolant p"))[0] }
+pub fn coolant(tab: BrowserTab) -> Text { only_text(tab, css(".coolant p")) }
 
 // What each crate's gauge reads, without its limit.
 pub fn degrees(tab: BrowserTab) -> List<Int> {

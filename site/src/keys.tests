@@ -1,5 +1,5 @@
 import test_tabs { BrowserTab, css, wait }
-import ./helpers { clock, coolant, degrees, notices_shown, start_flight }
+import ./helpers { clock, coolant, degrees, notices_shown, open_valves, start_flight }
 
 with test_tabs
 
@@ -10,8 +10,8 @@ test "M mutes while the help that says so is showing" {
 }
 
 // All that a shortcut can change: the open valves, the sound and the pause.
-fn switched_on(tab: BrowserTab) -> List<Text> {
-  var names = tab.texts(css(".valve[aria-pressed=true]"))
+fn shortcut_effects(tab: BrowserTab) -> List<Text> {
+  var names = open_valves(tab)
   if tab.count(css("[aria-label=Mute][aria-pressed=true]")) == 1 { names.push("muted") }
   if tab.is_visible("Resume") { names.push("paused") }
   names
@@ -21,11 +21,11 @@ test "each key does its own job and no other, and leaves the browser's shortcuts
   set_time_limit(120s)
   (tab, is_paused) = (start_flight(), each(false, true))
   if is_paused { tab.click("Pause") }
-  at_rest = switched_on(tab)
+  at_rest = shortcut_effects(tab)
   for key in ["a", "b", "c", "0", "1", "2", "3", "4", "5", "6", "p", "m"] {
     for modifier in ["ctrl", "alt"] {
       tab.press("{modifier}+{key}")
-      expect switched_on(tab) == at_rest
+      expect shortcut_effects(tab) == at_rest
     }
 
     tab.press(key)
@@ -38,9 +38,9 @@ test "each key does its own job and no other, and leaves the browser's shortcuts
       (_, true) => "paused"
     }
 
-    expect switched_on(tab).join(" ") == expected
+    expect shortcut_effects(tab).join(" ") == expected
     tab.press(key)
-    expect switched_on(tab) == at_rest
+    expect shortcut_effects(tab) == at_rest
   }
 }
 
@@ -68,17 +68,17 @@ test "a double Space or Enter on Resume neither turns a valve nor pauses, and B 
   tab.click("Main A")
   tab.press("p")
   press_twice(tab, "space")
-  expect switched_on(tab) == ["A"]
+  expect shortcut_effects(tab) == ["A"]
   wait(1s)
   tab.click("Pause")
   press_twice(tab, "enter")
   tab.press("b")
-  expect switched_on(tab) == ["A", "B"]
+  expect shortcut_effects(tab) == ["A", "B"]
 }
 
 // All that a press can change, and that the clock doesn't.
 fn settings(tab: BrowserTab) -> List<Text> {
-  switched_on(tab) + tab.texts(css(".segmented [aria-pressed=true]")) + notices_shown(tab)
+  shortcut_effects(tab) + tab.texts(css(".segmented [aria-pressed=true]")) + notices_shown(tab)
 }
 
 // Leaves the focus on `control`, as a click on it would.
@@ -123,12 +123,12 @@ test "an Enter or a Space that's held on past that half second presses nothing" 
   wait(600ms)
   tab.key_repeat(key)
   tab.key_up(key)
-  expect switched_on(tab).is_empty()
+  expect shortcut_effects(tab).is_empty()
 
   // Space resumes only as it's let go, so its half second may have just begun.
   wait(600ms)
   tab.press(key)
-  expect switched_on(tab) == ["A"]
+  expect shortcut_effects(tab) == ["A"]
 }
 
 test "Enter works at once after P or a click has resumed the flight" {
@@ -136,5 +136,5 @@ test "Enter works at once after P or a click has resumed the flight" {
   pause_from(tab, "Main A")
   if each(false, true) { tab.click("Resume") } else { tab.press("p") }
   tab.press("enter")
-  expect switched_on(tab) == ["A"]
+  expect shortcut_effects(tab) == ["A"]
 }

@@ -1,7 +1,7 @@
 import test_tabs { BoundingBox, BrowserTab, css, open_tab, wait }
 import ./helpers {
-  Hold, begin_hold, drag_across, is_aimed_at, is_blazing, open_valves, point_at, press_at,
-  start_flight,
+  Hold, begin_hold, drag_across, in_window, is_aimed_at, is_blazing, open_valves, point_at,
+  press_at, start_flight,
 }
 
 with test_tabs
@@ -41,11 +41,9 @@ test "a mouse can drag the fire from just beside a valve" {
 
 // Each drag ends across the shield from the one before, so that an old aim can't pass for its own.
 fn expect_each_drag_steers(tab: BrowserTab, starts: [(F64, F64)], is_touch: Bool) {
-  stage = tab.bounding_box(css("#stage"))
   for i, start in starts {
     aim = Point { y: if i % 2 == 0 { -4400 } else { 4400 } }
-    end = (stage.x + stage.width / 2.0, stage.y + stage.width * (0.5 + F64(aim.y) / 11_400.0))
-    drag_across(tab, css("main"), start, end, is_touch: is_touch)
+    drag_across(tab, css("main"), start, in_window(tab, aim), is_touch: is_touch)
     wait(200ms)
     expect is_aimed_at(tab, aim) and open_valves(tab).is_empty()
   }
@@ -166,7 +164,7 @@ test "a double press that starts the clock works no control under it, but a late
   for is_late in [false, true] {
     press_at(tab, css("main"), x, y, is_touch)
     wait(1s)
-    is_untouched = is_aimed_at(tab, Point {}) and tab.count(css(".valve[aria-pressed=true]")) == 0
+    is_untouched = is_aimed_at(tab, Point {}) and open_valves(tab).is_empty()
     expect is_untouched != is_late
   }
 }

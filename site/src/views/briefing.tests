@@ -1,18 +1,18 @@
 import json
 import test_tabs { css, open_tab, role, wait }
-import ../helpers { fly_to_the_end, land_after_circling, start_flight }
+import ../helpers { clock, coolant, fly_to_the_end, land_after_circling, start_flight }
 import ../rules/records { Landing, Records }
 
 test "the chosen mission starts fresh, whatever happened during the briefing" with test_tabs {
-  (title, coolant) = each(("Milk Run", "3,600"), ("Lunar Skip", "3,200"), ("Mars Express", "3,000"))
+  (title, units) = each(("Milk Run", "3,600"), ("Lunar Skip", "3,200"), ("Mars Express", "3,000"))
   tab = open_tab("/")
   tab.set_frame_rate(5)
   tab.click(css(".mission", showing: title))
   tab.press("a")
   wait(2s)
   tab.click("Begin reentry")
-  expect tab.texts(css("h1")) == [title] and tab.texts(role(:timer)) == ["9:00"]
-  expect tab.texts(css(".coolant p")) == ["{coolant} left, 0 spent"]
+  expect tab.texts(css("h1")) == [title] and clock(tab) == "9:00"
+  expect coolant(tab) == "{units} left, 0 spent"
   expect tab.count(css(".valve[aria-pressed=false]")) == 10
 }
 

@@ -1,7 +1,7 @@
 import test_tabs { css, wait }
 import ../helpers {
   Hold, begin_hold, clock, coolant, degrees, is_aimed_at, notices_shown, press_at, start_flight,
-  valves_to_every_crate,
+  tap_with_second_finger, valves_to_every_crate,
 }
 import ../rules/point { Point }
 
@@ -58,8 +58,7 @@ test "each tap douses just once, whatever else is held, and a drag goes on" {
   (tab, hold) = (start_flight(valves: valves_to_every_crate), each(Hold.all))
   begin_hold(tab, hold)
   for tank in ["3,550 left, 50 spent", "3,500 left, 100 spent"] {
-    tab.finger_down("Douse Living", 15.0, 15.0, finger: 2)
-    tab.finger_up(finger: 2)
+    tap_with_second_finger(tab, "Douse Living")
     expect coolant(tab) == tank
   }
 

@@ -28,8 +28,7 @@ test "while one finger steers, another can mute, change the pace and pause" {
   expect tab.is_visible(role(:dialog, "Paused")) and clock(tab) == "8:58"
 }
 
-// The names of the header's buttons that are on.
-fn switched_on(tab: BrowserTab) -> List<Text> {
+fn lit_header_buttons(tab: BrowserTab) -> List<Text> {
   var names = List<Text>()
   for name in ["1×", "3×", "6×", "Mute"] {
     if tab.attribute(name, "aria-pressed") == "true" { names.push(name) }
@@ -45,7 +44,7 @@ test "each tap on the header or the help works just its own button, once, whatev
   begin_hold(tab, hold)
   for (button, expected) in [("Mute", "3× Mute"), ("6×", "6× Mute"), ("Mute", "6×"), ("1×", "1×")] {
     tap_with_second_finger(tab, button)
-    expect switched_on(tab).join(" ") == expected
+    expect lit_header_buttons(tab).join(" ") == expected
   }
 
   for button in ["Pause", "Resume"] {
@@ -60,7 +59,7 @@ test "each tap on the header or the help works just its own button, once, whatev
   if hold == :mouse_drag { tab.pointer_up() } else { tab.finger_up() }
   expect tab.is_visible("Resume")
   tab.press("p")
-  expect switched_on(tab) == ["1×"] and open_valves(tab).is_empty()
+  expect lit_header_buttons(tab) == ["1×"] and open_valves(tab).is_empty()
   expect coolant(tab) == "3,600 left, 0 spent"
 }
 
@@ -72,9 +71,9 @@ test "a second finger that slides off a button, or is interrupted, doesn't press
   tab.finger_up(finger: 2)
   tab.finger_down("Mute", 15.0, 15.0, finger: 2)
   tab.cancel_touch()
-  expect switched_on(tab) == ["3×"]
+  expect lit_header_buttons(tab) == ["3×"]
   tab.tap("Mute")
-  expect switched_on(tab) == ["3×", "Mute"]
+  expect lit_header_buttons(tab) == ["3×", "Mute"]
 }
 
 // Pause gives way to the help's backdrop, and Resume to the bare shield.

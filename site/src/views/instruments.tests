@@ -1,5 +1,5 @@
 import test_tabs { BrowserTab, css, role, wait }
-import ../helpers { point_at, start_flight }
+import ../helpers { clock, point_at, start_flight }
 import ../rules/flight { Flight }
 import ../rules/point { Point }
 import ../rules/units { whole_degrees }
@@ -9,7 +9,7 @@ with test_tabs
 test "the clock counts down three seconds in each real one" {
   tab = start_flight()
   wait(10s)
-  expect tab.texts(role(:timer)) == ["8:30"] and tab.count(css("rect.flown")) == 4
+  expect clock(tab) == "8:30" and tab.count(css("rect.flown")) == 4
 }
 
 test "the coolant gauge adds up, and foretells when the tank will be dry" {

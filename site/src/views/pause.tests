@@ -1,5 +1,5 @@
 import test_tabs { css, role, wait }
-import ../helpers { is_aimed_at, start_flight }
+import ../helpers { clock, coolant, is_aimed_at, start_flight }
 import ../rules/point { Point }
 
 with test_tabs
@@ -12,8 +12,8 @@ test "a pause stops the clock, the coolant and the controls" {
   wait(2s)
   tab.press(each("p", "escape", "enter"))
   wait(2s)
-  expect tab.texts(role(:timer)) == ["8:48"]
-  expect tab.texts(css(".coolant p")) == ["3,540 left, 60 spent"]
+  expect clock(tab) == "8:48"
+  expect coolant(tab) == "3,540 left, 60 spent"
 }
 
 test "an arrow key that's let go during a pause doesn't go on steering" {
@@ -42,8 +42,7 @@ test "starting over refills the tank and shuts the valves" {
   tab.click("Pause")
   tab.click("Start over")
   wait(1s)
-  expect tab.texts(css(".coolant p")) == ["3,600 left, 0 spent"]
-    and tab.texts(role(:timer)) == ["8:57"]
+  expect coolant(tab) == "3,600 left, 0 spent" and clock(tab) == "8:57"
   tab.click("Pause")
   tab.click("Missions")
   expect tab.is_visible("Begin reentry")
@@ -53,10 +52,10 @@ test "the flight can run in real time, or at six times that" {
   tab = start_flight()
   tab.click("1×")
   wait(2s)
-  expect tab.texts(role(:timer)) == ["8:58"]
+  expect clock(tab) == "8:58"
   tab.click("6×")
   wait(2s)
-  expect tab.texts(role(:timer)) == ["8:46"]
+  expect clock(tab) == "8:46"
 }
 
 test "the help tells how to douse a crate, and what that takes" {

@@ -3,7 +3,7 @@ import test_tabs { BoundingBox, BrowserTab, css, wait }
 import ../draw/vector { Vector }
 import ../helpers {
   Hold, begin_hold, color_at, drag_across, is_aimed_at, notices_shown, open_valves, point_at,
-  press_at, start_flight,
+  press_at, start_flight, tap_with_second_finger,
 }
 import ../rules/pipes { Pipe }
 import ../rules/point { Point }
@@ -33,17 +33,16 @@ test "a valve's key turns it once, however long it's held" {
   tab.key_repeat("b")
   tab.key_up("b")
   tab.press("4")
-  expect tab.texts(css(".valve[aria-pressed=true]")) == ["B", "4"]
+  expect open_valves(tab) == ["B", "4"]
 }
 
 test "one finger can turn a valve while another steers" {
   tab = start_flight()
   tab.finger_down(css("#stage"), 100.0, 300.0)
-  tab.finger_down("Main C", 15.0, 15.0, finger: 2)
-  tab.finger_up(finger: 2)
+  tap_with_second_finger(tab, "Main C")
   tab.finger_up()
   tab.tap("Branch 5")
-  expect tab.texts(css(".valve[aria-pressed=true]")) == ["C", "5"]
+  expect open_valves(tab) == ["C", "5"]
 }
 
 test "two fingers can open a main and its branch together" {
@@ -52,7 +51,7 @@ test "two fingers can open a main and its branch together" {
   tab.finger_down("Branch 5", 15.0, 15.0, finger: 2)
   tab.finger_up()
   tab.finger_up(finger: 2)
-  expect tab.texts(css(".valve[aria-pressed=true]")) == ["C", "5"]
+  expect open_valves(tab) == ["C", "5"]
 }
 
 test "each tap turns its valve just once, whatever else is held" {
@@ -61,8 +60,7 @@ test "each tap turns its valve just once, whatever else is held" {
   begin_hold(tab, hold)
   for valve in ["Branch 5", "Cabin chiller"] {
     for is_open in ["true", "false"] {
-      tab.finger_down(valve, 15.0, 15.0, finger: 2)
-      tab.finger_up(finger: 2)
+      tap_with_second_finger(tab, valve)
       expect tab.attribute(valve, "aria-pressed") == is_open
     }
   }
@@ -119,8 +117,7 @@ test "a drag goes on through a tap on a valve, even the one that it began on, bu
   (tab, hold) = (start_flight(), each(Hold.finger_drag, :drag_from_valve))
   middle = tab.bounding_box(css("#stage")).width / 2.0
   begin_hold(tab, hold)
-  tab.finger_down("Main B", 15.0, 15.0, finger: 2)
-  tab.finger_up(finger: 2)
+  tap_with_second_finger(tab, "Main B")
   for height in [middle / 2.0, middle * 1.5] {
     tab.finger_move(css("#stage"), middle, height)
     wait(400ms)
