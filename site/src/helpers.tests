@@ -1,6 +1,7 @@
 import test_tabs { BoundingBox, BrowserTab, TestColor, css, open_tab, role, wait }
 import ./rules/crate { Kind }
 import ./rules/flight { Flight }
+import ./rules/flying { fly }
 import ./rules/point { Point }
 
 // On flight 7, these valves lead to all six crates.
@@ -196,7 +197,7 @@ pub fn land_after_circling(number: Int = 7) -> (BrowserTab, Flight) {
     tab.pointer_up()
     wait(2s)
     flight.steer(stops[turn % stops.size])
-    for _ in 0..60 { flight.advance() }
+    fly(edit flight, 60)
   }
 
   wait(200ms)

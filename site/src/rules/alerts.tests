@@ -1,3 +1,5 @@
+import ./flying { fly }
+
 fn fly_until(edit flight: Flight, is_wanted: fn(Alert) -> Bool) -> Alert {
   while not flight.has_landed() {
     if alerts_of(flight).first_where(is_wanted) is some(alert) { return alert }
@@ -15,7 +17,7 @@ test "doing what a crack's alert says seals it" {
     if pipe.route().contains(other.mark) { flight.press(other) }
   }
 
-  for _ in 0..60 { flight.advance() }
+  fly(edit flight, 60)
   expect not alerts_of(flight).has(alert)
   expect flight.shield.tiles.count(tile => tile.condition == :sealed) == 1
 }

@@ -1,5 +1,6 @@
 // These keep the game worth playing: care is rewarded, and none of these tricks wins, except for
 // circling on the first mission.
+import ./flying { fly }
 import ./mission { Mission }
 
 // How many crates a way of flying saves, on each of eight flights.
@@ -66,7 +67,7 @@ test "on the first mission, circling can save everything, but not far out or wit
 test "opening every valve empties the tank within a minute and a half" {
   var flight = Flight(each(Mission.all), 0)
   for pipe in Pipe.all { flight.press(pipe) }
-  for _ in 0..90 * ticks_per_second { flight.advance() }
+  fly(edit flight, 90 * ticks_per_second)
   expect flight.plumbing.tank.left == 0 and flight.running.is_empty()
 }
 

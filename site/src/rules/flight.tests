@@ -1,8 +1,5 @@
+import ./flying { Move, flown, fly }
 import ./units { whole_degrees }
-
-fn fly(edit flight: Flight, ticks: Int) {
-  for _ in 0..ticks { flight.advance() }
-}
 
 test "the hot spot takes time to move, and stops at the shield's edge" {
   var flight = Flight(:orbit, 1)
@@ -105,21 +102,13 @@ test "a short circuit overheats the cabin, unless the chiller is open and has co
   expect flight.cabin.is_too_hot() == (not is_open or coolant == 0)
 }
 
-// Flight 7 of Milk Run, with these valves open from the start.
-fn flown_until(minutes: Int, seconds: Int, opened: [Pipe]) -> Flight {
-  var flight = Flight(:orbit, 7)
-  for pipe in opened { flight.press(pipe) }
-  fly(edit flight, 5 * (540 - 60 * minutes - seconds))
-  flight
-}
-
 // What a crate's gauge reads, and the coolant that's left.
 fn figures(flight: Flight, kind: Kind) -> (Int, Int) {
   (whole_degrees(flight.cabin.crates[Int(kind)].temperature), flight.plumbing.tank.left)
 }
 
 test "a douse trades 50 units for 10 degrees, and leaves the peak, the air and the tiles alone" {
-  earlier = flown_until(6, 0, [:main_c])
+  earlier = flown([:main_c], down_to: (6, 0)).flight
   var flight = copy earlier
   expect figures(flight, :living) == (39, 2700)
   expect flight.douse(:living) == :doused
@@ -130,7 +119,7 @@ test "a douse trades 50 units for 10 degrees, and leaves the peak, the air and t
 }
 
 test "a douse stops at 5 degrees, and costs 50 even then" {
-  var flight = flown_until(8, 50, [:main_a, :branch_1])
+  var flight = flown([:main_a, :branch_1], down_to: (8, 50)).flight
   expect figures(flight, :science) == (19, 3500)
   for expected in [(9, 3450), (5, 3400), (5, 3350)] {
     expect flight.douse(:science) == :doused
@@ -141,7 +130,7 @@ test "a douse stops at 5 degrees, and costs 50 even then" {
 test "a douse can take the last 50 units, but not the last 25" {
   (seconds, left, outcome, expected) =
     each((38, 50, Outcome.doused, (5, 0)), (37, 25, Outcome.too_little_coolant, (10, 25)))
-  var flight = flown_until(6, seconds, [:main_a, :branch_1, :main_b, :branch_3, :cabin])
+  var flight = flown([:main_a, :branch_1, :main_b, :branch_3, :cabin], down_to: (6, seconds)).flight
   expect figures(flight, :hardware) == (10, left)
   expect flight.douse(:hardware) == outcome
   expect figures(flight, :hardware) == expected
@@ -149,16 +138,16 @@ test "a douse can take the last 50 units, but not the last 25" {
 
 test "a refused douse changes nothing, and gives the first reason that applies" {
   refusals: List<(Flight, Kind, Outcome)> = [
-    (flown_until(5, 30, [:main_c]), :living, :already_lost),
-    (flown_until(1, 0, [:main_a, :main_b]), :living, :already_lost),
+    (flown([:main_c], down_to: (5, 30)).flight, :living, :already_lost),
+    (flown([:main_a, :main_b], down_to: (1, 0)).flight, :living, :already_lost),
     (
-      flown_until(6, 37, [:main_a, :branch_1, :main_b, :branch_3, :cabin]),
+      flown([:main_a, :branch_1, :main_b, :branch_3, :cabin], down_to: (6, 37)).flight,
       :medical,
       :too_little_coolant,
     ),
-    (flown_until(8, 50, []), :living, :pipe_shut),
-    (flown_until(8, 50, [:main_a, :branch_2, :cabin]), :science, :pipe_shut),
-    (flown_until(8, 50, [:branch_1, :main_b]), :science, :pipe_shut),
+    (flown([], down_to: (8, 50)).flight, :living, :pipe_shut),
+    (flown([:main_a, :branch_2, :cabin], down_to: (8, 50)).flight, :science, :pipe_shut),
+    (flown([:branch_1, :main_b], down_to: (8, 50)).flight, :science, :pipe_shut),
   ]
 
   for (earlier, kind, reason) in refusals {
@@ -170,15 +159,11 @@ test "a refused douse changes nothing, and gives the first reason that applies" 
 
 test "a douse goes by the valves as they stand, even if one has just turned or is stuck" {
   (is_open, is_stuck) = (each(false, true), each(false, true))
-  var flight = flown_until(8, 50, [Pipe.main_c].filter(_ => not is_open))
+  var flight = flown([Pipe.main_c].filter(_ => not is_open), down_to: (8, 50)).flight
   flight.press(:main_c)
   if is_stuck { flight.suffer(:jam(:main_c)) }
   expect flight.douse(:living) == (if is_open { Outcome.doused } else { :pipe_shut })
 }
-
-// The page reports a drag from as far off as this.
-type Reach = Int where -99_999 <= it <= 99_999
-type Move = steer(Reach, Reach) | press(Pipe) | douse(Kind) | wait(u8)
 
 // The claims say nothing of a tick that panics, so this flies all the way down.
 test "any handling lands, and the hot spot neither jumps nor leaves the shield" (

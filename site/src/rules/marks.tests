@@ -1,22 +1,13 @@
 import ./alerts { alerts_of }
+import ./flying { flown, fly_on }
 import ./mission { Mission }
-import ./pipes { Pipe }
-
-// Touches nothing, but for opening these valves after `tick` ticks.
-fn landed(mission: Mission, seed: Int, tick: Int = 0, opened: [Pipe] = []) -> Recording {
-  var recording = Recording(mission, seed)
-  for _ in 0..tick { recording.advance() }
-  for pipe in opened { recording.press(pipe) }
-  while not recording.flight.has_landed() { recording.advance() }
-  recording
-}
 
 fn titles(recording: Recording) -> List<Text> {
   marks_of(recording).map(mark => "{countdown_text(mark.tick)} {mark.mishap.title()}")
 }
 
 test "an untouched flight 7 has twelve marks" {
-  recording = landed(:orbit, 7)
+  recording = flown([])
   expect titles(recording) == [
     "7:58 Crack on Main C", "7:09 First hole", "7:01 Living lost", "6:45 Food lost",
     "6:37 Branch 6 stuck", "5:49 Medical lost", "5:35 Personal lost", "5:15 Science lost",
@@ -27,15 +18,15 @@ test "an untouched flight 7 has twelve marks" {
 }
 
 test "the tank is marked once, in the tick that spends its last unit" {
-  recording = landed(:orbit, 7, tick: 300, opened: [:main_a, :main_b, :main_c, :cabin])
+  var recording = flown([], down_to: (8, 0))
+  fly_on(edit recording, [:press(:main_a), :press(:main_b), :press(:main_c), :press(:cabin)])
   expect marks_of(recording).filter(mark => mark.mishap == :dry_tank).map(mark => mark.tick)
     == [300 + 3600 / 4]
 }
 
 test "a douse has no mark of its own, but the tank that it empties has one" {
-  var recording = Recording(:orbit, 7)
-  for pipe in [Pipe.main_a, :branch_1, :main_b, :branch_3, :cabin] { recording.press(pipe) }
-  while recording.flight.plumbing.tank.left > 50 { recording.advance() }
+  var recording = flown([:main_a, :branch_1, :main_b, :branch_3, :cabin], down_to: (6, 38))
+  expect recording.flight.plumbing.tank.left == 50
   earlier = titles(recording)
   expect recording.douse(:hardware) == :doused
   for _ in 0..3 { recording.advance() }
@@ -45,7 +36,7 @@ test "a douse has no mark of its own, but the tank that it empties has one" {
 test "each trouble has a mark and an alarm, but for a crack on a hole, and each loss has a mark" {
   set_time_limit(120s)
   mission = each(Mission.all)
-  recording = landed(mission, each(0..8), opened: [:cabin])
+  recording = flown([:cabin], mission: mission, seed: each(0..8))
   marks = marks_of(recording)
   on_holes = recording.moments.count(
     moment => moment.trouble_due() is some(:crack(id)) and moment.shield.tiles[id].thickness == 0
@@ -69,10 +60,10 @@ test "each trouble has a mark and an alarm, but for a crack on a hole, and each 
 }
 
 test "a crack that falls on a hole has no mark" {
-  first = marks_of(landed(:orbit, 1)).map(mark => mark.title())
+  first = marks_of(flown([], seed: 1)).map(mark => mark.title())
   expect first.size == 11
   expect first[0] == "Crack on Main A at 7:58" and first[10] == "Crack on Branch 1 at 3:40"
-  cracks = marks_of(landed(:orbit, 4)).filter(mark => mark.mishap is :trouble(:crack(_)))
+  cracks = marks_of(flown([], seed: 4)).filter(mark => mark.mishap is :trouble(:crack(_)))
   expect cracks.map(mark => mark.title())
     == ["Crack on Main A at 7:42", "Crack on Branch 2 at 2:32"]
 }

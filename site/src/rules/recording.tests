@@ -1,22 +1,5 @@
+import ./flying { Move, fly_on, make_moves }
 import ./units { flight_ticks }
-
-type Reach = Int where -6000 <= it <= 6000
-type Move = steer(Reach, Reach) | press(Pipe) | douse(Kind) | wait(u8)
-
-fn fly(edit recording: Recording, moves: [Move]) {
-  for move in moves {
-    match move {
-      :steer(x, y) => recording.steer(Point { x, y })
-      :press(pipe) => recording.press(pipe)
-      :douse(kind) => _ = recording.douse(kind)
-      :wait(ticks) => for _ in 0..ticks { recording.advance() }
-    }
-  }
-}
-
-fn land(edit recording: Recording) {
-  while not recording.flight.has_landed() { recording.advance() }
-}
 
 // The slow way to reach a moment, with no recorder: make the moves again, and stop at its tick.
 fn flown_again(take flight: Flight, moves: [Move], tick: Int) -> Flight {
@@ -42,8 +25,7 @@ test "each moment is what the same moves lead to" (
 ) {
   set_time_limit(240s)
   var recording = Recording(mission, seed)
-  fly(edit recording, moves)
-  land(edit recording)
+  fly_on(edit recording, moves)
   recording.advance()
   expect recording.moments.size == flight_ticks + 1
   for tick in [0, Int(early), flight_ticks] {
@@ -60,17 +42,14 @@ test "taking over keeps the past, drops the later moves, and meets the same trou
 ) {
   set_time_limit(240s)
   var straight = Recording(mission, seed)
-  fly(edit straight, kept + [:wait(1)])
+  make_moves(edit straight, kept + [:wait(1)])
   if straight.flight.has_landed() { return }
 
   var practice = copy straight
-  fly(edit practice, dropped)
-  land(edit practice)
+  fly_on(edit practice, dropped)
   practice.take_over(straight.flight.tick)
-  fly(edit practice, fresh)
-  land(edit practice)
+  fly_on(edit practice, fresh)
 
-  fly(edit straight, fresh)
-  land(edit straight)
+  fly_on(edit straight, fresh)
   expect practice == Recording { ..straight, is_practice: true }
 }

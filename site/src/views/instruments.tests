@@ -1,6 +1,7 @@
 import test_tabs { BrowserTab, css, role, wait }
 import ../helpers { clock, point_at, start_flight }
 import ../rules/flight { Flight }
+import ../rules/flying { fly }
 import ../rules/point { Point }
 import ../rules/units { whole_degrees }
 
@@ -35,7 +36,7 @@ test "each gauge shows its own crate's temperature and limit" {
   tab = start_flight()
   wait(50s)
   var flight = Flight(:orbit, 7)
-  for _ in 0..750 { flight.advance() }
+  fly(edit flight, 750)
   (crates, limits) = (flight.cabin.crates, [45, 55, 65, 80, 100, 125])
   expect tab.texts(css(".reading"))
     == List.filled_by(6, i => "{whole_degrees(crates[i].temperature)}/{limits[i]}°")
