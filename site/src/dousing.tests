@@ -21,6 +21,16 @@ test "each key douses its own crate, once however long it's held" {
   expect tab.count(css(".splash")) == 0
 }
 
+// This is README.md's example.
+test "with C open from the start, Q douses Living at 8:30" {
+  tab = start_flight(valves: ["c"])
+  wait(10s)
+  expect clock(tab) == "8:30" and degrees(tab)[0] == 19 and coolant(tab) == "3,450 left, 150 spent"
+  tab.press("q")
+  expect degrees(tab)[0] == 9 and coolant(tab) == "3,400 left, 200 spent"
+  expect notices_shown(tab) == ["Doused"]
+}
+
 test "each press within a tick is a douse, and one in a pause is nothing" {
   set_time_limit(120s)
   tab = start_flight(valves: ["a", "1"])

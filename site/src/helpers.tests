@@ -2,17 +2,19 @@ import test_tabs { BoundingBox, BrowserTab, TestColor, css, open_tab, role, wait
 import ./rules/crate { Kind }
 import ./rules/flight { Flight }
 import ./rules/flying { fly }
+import ./rules/mission { Mission }
 import ./rules/point { Point }
 
 // On flight 7, these valves lead to all six crates.
 pub const valves_to_every_crate: List<Text> = ["a", "b", "c", "1", "3", "5", "6"]
 
-// Begins a Milk Run, and presses the keys of these valves before its first tick. Frames are few, so
+// Begins a flight, and presses the keys of these valves before its first tick. Frames are few, so
 // that a long wait is quick.
-pub fn start_flight(number: Int = 7, valves: [Text] = []) -> BrowserTab {
+pub fn start_flight(mission: Mission = :orbit, number: Int = 7, valves: [Text] = []) -> BrowserTab {
   tab = open_tab("/?flight={number}")
   tab.set_frame_rate(5)
   wait(400ms)
+  if mission != :orbit { tab.click(css(".mission", showing: mission.title)) }
   tab.click("Begin reentry")
   for key in valves { tab.press(key) }
   tab
@@ -135,6 +137,8 @@ pub fn degrees(tab: BrowserTab) -> List<Int> {
 }
 
 pub fn notices_shown(tab: BrowserTab) -> List<Text> { tab.texts(css(".splash, .refusal")) }
+
+pub fn alert_titles(tab: BrowserTab) -> List<Text> { tab.texts(css("[role=log] b")) }
 
 // All that the cockpit says about the flight.
 pub fn readings(tab: BrowserTab) -> List<Text> {

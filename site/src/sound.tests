@@ -1,5 +1,5 @@
-import test_tabs { BrowserTab, wait }
-import ./helpers { fly_to_the_end, land_untouched, start_flight }
+import test_tabs { BrowserTab, becomes_true, wait }
+import ./helpers { alert_titles, clock, fly_to_the_end, land_untouched, start_flight }
 
 type Ear {}
 
@@ -42,6 +42,21 @@ test "a valve, a crack and a loss each have a tune, unless it's muted"
   } else {
     expect tunes() == [opened, shut, alarm, alarm, alarm, lost]
   }
+}
+
+test "a short circuit takes the hot air alarm's place, with no tune"
+    with test_tabs, Audio = Ear {} {
+  set_time_limit(240s)
+  tab = start_flight()
+  tab.click("6×")
+  wait(40s)
+  tab.click("1×")
+  wait(3s)
+  expect clock(tab) == "4:57" and alert_titles(tab)[0] == "Cabin alarm: hot air"
+  heard = tunes()
+  expect becomes_true(2s, () => not alert_titles(tab).has("Cabin alarm: hot air"))
+  expect clock(tab) == "4:56" and alert_titles(tab)[0] == "Cabin alarm: short circuit"
+  expect tunes() == heard
 }
 
 test "the sound stays off after a reload, until M turns it on" with test_tabs {

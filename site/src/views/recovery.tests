@@ -1,9 +1,12 @@
 import test_tabs { BrowserTab, css, open_tab, wait }
 import ../helpers {
-  color_at, fly_to_the_end, go_on_deck, land_after_circling, land_untouched, open_every_crate,
-  point_at, start_flight,
+  clock, color_at, fly_to_the_end, go_on_deck, land_after_circling, land_untouched,
+  open_every_crate, point_at, start_flight,
 }
+import ../rules/crate { Kind }
 import ../rules/flight { Flight }
+import ../rules/honeycomb { centers }
+import ../rules/mission { Mission }
 import ../rules/point { Point }
 import ./contents { contents_of }
 
@@ -119,4 +122,50 @@ test "an opened lost crate says when it was lost, and why" {
   expect tab.texts(css(".crate small")).count(line => line.starts_with("Lost")) == 6
   tab.click("Missions")
   expect tab.texts(css(".best")) == ["Best: 0 of 6, with 3,600 coolant left"]
+}
+
+// The deck counts tiles from 1.
+fn measure(tab: BrowserTab, number: Int) -> List<Text> {
+  point_at(tab, centers[number - 1])
+  expect tab.is_visible("Tile {number}")
+  tab.texts(css(".tile-report dd"))
+}
+
+test "the deck tells a cracked tile from one that was sealed, or that then burned through" {
+  set_time_limit(480s)
+  tab = land_untouched()
+  expect measure(tab, 73) is ["40.0 mm", _, "Cracked", _]
+  expect measure(tab, 60) is [_, _, "Burned through", _]
+
+  tab.click("Fly it again")
+  wait(50s)
+  expect clock(tab) == "4:00"
+  for key in ["c", "5"] { tab.press(key) }
+  go_on_deck(tab)
+  expect measure(tab, 73) is [_, _, "Crack sealed", _]
+  expect tab.texts(css(".flight-report dd")) is [_, _, _, "1,200"]
+}
+
+test "each of the harder missions has its own cargo, and its own losses" {
+  set_time_limit(480s)
+  (mission, kind, lines) = each(
+    (
+      Mission.moon,
+      Kind.living,
+      ["A moon-grown pine", "Lost at 7:33 to heat through its tiles", "Peak 853°, limit 45°"],
+    ),
+    (
+      Mission.mars,
+      Kind.hardware,
+      ["An old rover's memory", "Lost at 5:02 to cabin air", "Peak 468°, limit 125°"],
+    ),
+  )
+
+  tab = start_flight(mission: mission)
+  go_on_deck(tab)
+  open_every_crate(tab)
+  expect tab.texts(css(".unpacking p")) == ["0 of 6 survived. The capsule, at least, floats."]
+  for i, part in [".crate b", ".cause", ".fate"] {
+    expect tab.texts(css(part))[Int(kind)] == lines[i]
+  }
 }

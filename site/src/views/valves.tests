@@ -2,8 +2,8 @@ import math { tau }
 import test_tabs { BoundingBox, BrowserTab, css, wait }
 import ../draw/vector { Vector }
 import ../helpers {
-  Hold, begin_hold, color_at, drag_across, is_aimed_at, notices_shown, open_valves, point_at,
-  press_at, start_flight, tap_with_second_finger,
+  Hold, begin_hold, color_at, drag_across, in_window, is_aimed_at, notices_shown, open_valves,
+  point_at, press_at, start_flight, tap_with_second_finger,
 }
 import ../rules/pipes { Pipe }
 import ../rules/point { Point }
@@ -87,6 +87,20 @@ test "a drag that starts on a valve moves the fire, and leaves the valve alone" 
   expect is_aimed_at(tab, Point { x: -3000 }) and tab.attribute("Main B", "aria-pressed") == "false"
   if each(false, true) { tab.click("Main B") } else { tab.press_in("Main B", "enter") }
   expect tab.attribute("Main B", "aria-pressed") == "true"
+}
+
+test "the right button neither steers nor turns a valve" {
+  tab = start_flight()
+  for target in [css(".grip"), "Main A", "Cabin chiller"] { tab.right_click(target) }
+  expect open_valves(tab).is_empty() and tab.is_visible("Drag the fire around")
+}
+
+test "a press that slides from the chiller onto the shield opens the chiller, and doesn't steer" {
+  (tab, is_touch) = (start_flight(), each(false, true))
+  chiller = middle_of(tab.bounding_box("Cabin chiller"))
+  shield = in_window(tab, Point { x: -3000 })
+  drag_across(tab, css("main"), (chiller.x, chiller.y), shield, is_touch: is_touch)
+  expect open_valves(tab) == ["0"] and tab.is_visible("Drag the fire around")
 }
 
 fn middle_of(box: BoundingBox) -> Vector {
