@@ -1,12 +1,12 @@
 // Nine Minutes of Fire: a game about bringing a cargo capsule through reentry.
 import ./game
 import ./keys
+import ./press
 import ./rules/records { Records, landing_of }
 import ./speaker { Audio, WebAudio }
 import ./steering
 import ./views/backdrop { Backdrop }
 import ./views/briefing { Briefing }
-import ./views/button
 import ./views/cockpit { Cockpit }
 import ./views/descent { Descent }
 import ./views/pause { PauseDialog }
@@ -22,7 +22,7 @@ view Page() {
     class="dark"
     on.keydown={keys.press(event)}
     on.keyup={steering.release_key(event)}
-    on.pointerdown={button.note_touch(event)}
+    on.pointerdown={press.note_touch(event)}
     on.pointerup={steering.note_lift(event)}
   >
     <Backdrop/>

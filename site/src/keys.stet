@@ -7,6 +7,7 @@ import ./rules/pipes { Pipe }
 import ./sound
 import ./steering
 import ./replay
+import ./views/button { Press }
 
 type Order = turn(Pipe) | douse(Kind) | pause | mute
 
@@ -31,9 +32,8 @@ fn douse_command(kind: Kind) -> Command<Order> {
 }
 
 // The help calls this for a press on a button that starts the clock.
-pub fn note_start(event: PointerEvent) {
-  is_by_keyboard = event.click_count == 0 and not event.touch
-  if is_by_keyboard { @started_at = event.time_stamp }
+pub fn note_start(pressed: Press) {
+  if pressed.way == :key { @started_at = pressed.event.time_stamp }
 }
 
 // The help gives the focus back to the control that had it, which a double press would then work.

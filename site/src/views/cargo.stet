@@ -5,11 +5,12 @@ import ../dousing
 import ../draw/frame { stage_percent }
 import ../draw/vector { Vector }
 import ../game
+import ../press { Presses }
 import ../rules/crate { Crate, Kind }
 import ../rules/flight { Outcome, douse_cost }
 import ../rules/units { whole_degrees }
 import ../steering
-import ./button { Button }
+import ./button { Pressable }
 import ./instruments { Bar }
 
 pub table kind_icon(kind: Kind) -> icons.Drawing {
@@ -64,12 +65,14 @@ view CrateGauge(crate: Crate) {
 
 // It lies over the whole of its gauge.
 view DouseButton(kind: Kind) {
-  <Button
+  var presses = Presses(:gauge)
+
+  <Pressable
     class="plain douse"
-    takes_any_lift={true}
     disabled={game.phase == :watching}
     aria-label="Douse {kind.label}"
-    on.press={if not steering.is_echo(value) { dousing.douse(kind) }}
+    presses={edit @presses}
+    on.press={if not steering.is_echo(value.event) { dousing.douse(kind) }}
   />
 }
 

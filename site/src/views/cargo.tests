@@ -1,7 +1,7 @@
 import test_tabs { css, wait }
 import ../helpers {
-  Hold, begin_hold, clock, coolant, degrees, is_aimed_at, notices_shown, press_at, start_flight,
-  tap_with_second_finger, valves_to_every_crate,
+  Hold, begin_hold, clock, coolant, degrees, drag_across, is_aimed_at, notices_shown, press_at,
+  start_flight, tap_with_second_finger, valves_to_every_crate,
 }
 import ../rules/point { Point }
 
@@ -88,6 +88,15 @@ test "two fingers on a gauge are two douses, and one that slides off or is inter
   expect coolant(tab) == "3,500 left, 100 spent"
   tab.click("Douse Living")
   expect coolant(tab) == "3,450 left, 150 spent"
+}
+
+test "a mouse that slides off a gauge or a button presses neither" {
+  tab = start_flight(valves: valves_to_every_crate)
+  for control in ["Douse Living", "Pause"] {
+    drag_across(tab, control, (15.0, 15.0), (-60.0, 60.0), is_touch: false)
+  }
+
+  expect coolant(tab) == "3,600 left, 0 spent" and not tab.is_visible("Resume")
 }
 
 // A press outside the help resumes the flight.

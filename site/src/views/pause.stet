@@ -8,15 +8,15 @@ import ../rules/flight { douse_cost }
 import ../rules/shield { tank_temperature }
 import ../rules/units { countdown_text, whole_degrees }
 import ./briefing { Lessons }
-import ./button { Button }
+import ./button { Button, Press }
 
-fn resume(event: PointerEvent) {
-  keys.note_start(event)
+fn resume(press: Press) {
+  keys.note_start(press)
   game.resume()
 }
 
-fn start_over(event: PointerEvent) {
-  keys.note_start(event)
+fn start_over(press: Press) {
+  keys.note_start(press)
   game.start_over()
 }
 

@@ -3,12 +3,18 @@
 import ../draw/frame { stage_percent }
 import ../draw/pipework { valve_place }
 import ../game
+import ../press { Presses }
 import ../rules/pipes { Pipe }
 import ../steering
+import ./button { Pressable }
+
+// The chiller is on the cabin's gauge instead, where there's no fire to drag. So a press on it
+// counts wherever it's let go.
+fn is_on_shield(pipe: Pipe) -> Bool { pipe != :cabin }
 
 pub view ShieldValves() {
   for pipe in Pipe.all {
-    if pipe == :cabin { continue }
+    if not is_on_shield(pipe) { continue }
     place = valve_place(pipe)
     <div
       class="pinned"
@@ -22,63 +28,35 @@ pub view ShieldValves() {
 
 pub view ValveButton(pipe: Pipe) {
   live valve = game.flight.plumbing.valve(pipe)
-
-  // The pointers that went down on the valve, and haven't left it.
-  var pressing = Set<Int>()
-  var is_click_ignored = false
-
-  fn begin_press(event: PointerEvent) {
-    if event.button == 0 { @pressing.add(event.id) }
-  }
+  var presses = Presses(:valve)
 
   // The fire is often under a valve, so a press that slides off one becomes a drag of the fire.
   fn slide(event: PointerEvent) {
-    radius = event.width / 2.0
-    is_off = (event.x - radius).hypot(event.y - radius) > radius
-    if pipe != :cabin and is_off and @pressing.has(event.id) {
-      @pressing.swap_remove(event.id)
+    if is_on_shield(pipe) and is_off_disk(event) and @presses.has(event) {
+      @presses.abandon(event)
       steering.begin_drag(event)
     } else {
       steering.drag(event)
     }
   }
 
-  fn turn(event: PointerEvent) {
-    if not steering.is_echo(event) { game.press(pipe) }
-  }
-
-  // A browser sends no click while another finger is down, so a tap counts as its finger lifts.
-  fn end_press(event: PointerEvent) {
-    has_stayed = @pressing.has(event.id)
-    if has_stayed and event.touch { turn(event) }
-    @is_click_ignored = event.touch or not has_stayed
-    let_go(event)
-  }
-
-  fn let_go(event: PointerEvent) {
-    @pressing.swap_remove(event.id)
-    steering.let_go(event)
-  }
-
-  // A tap's click may come from a finger that was only near the valve.
-  fn click(event: PointerEvent) {
-    if event.touch { return }
-    is_by_keyboard = event.click_count == 0
-    if is_by_keyboard { game.press(pipe) } else if not @is_click_ignored { turn(event) }
-  }
-
-  <button
+  <Pressable
     class="plain valve"
     class.stuck={@valve.is_stuck()}
     disabled={game.phase == :watching}
     aria-label={pipe.title()}
     aria-pressed={@valve.is_open}
-    on.pointerdown={begin_press(event)}
+    presses={edit @presses}
+    on.press={if value.way == :key or not steering.is_echo(value.event) { game.press(pipe) }}
     on.pointermove={slide(event)}
-    on.pointerup={end_press(event)}
-    on.pointercancel={let_go(event)}
-    on.click={click(event)}
+    on.pointerup={steering.let_go(event)}
+    on.pointercancel={steering.let_go(event)}
   >
     {pipe.mark}
-  </button>
+  </Pressable>
+}
+
+fn is_off_disk(event: PointerEvent) -> Bool {
+  radius = event.width / 2.0
+  (event.x - radius).hypot(event.y - radius) > radius
 }
