@@ -73,10 +73,13 @@ troubles differ each time, unless you fly it again, or add a number to the addre
 - **A drag doesn't outlast a pause.** To steer again, let go and press afresh.
 - **A short circuit makes no new sound while the hot air alarm is on.**
 
-## Known limit
+## Known limits
 
 On a sideways phone, opening the crates pushes the shield away from its figures, so measuring a tile
 can take a scroll.
+
+For half a second after a click in the window's top left corner resumes the flight, a gauge ignores
+Enter and Space.
 
 ## What's proved
 

@@ -1,4 +1,5 @@
 // Nine Minutes of Fire: a game about bringing a cargo capsule through reentry.
+import ./double_press
 import ./game
 import ./keys
 import ./press
@@ -23,7 +24,7 @@ view Page() {
     on.keydown={keys.press(event)}
     on.keyup={steering.release_key(event)}
     on.pointerdown={press.note_touch(event)}
-    on.pointerup={steering.note_lift(event)}
+    on.pointerup={double_press.note_lift(event)}
   >
     <Backdrop/>
     match game.phase {

@@ -140,6 +140,14 @@ pub fn notices_shown(tab: BrowserTab) -> List<Text> { tab.texts(css(".splash, .r
 
 pub fn alert_titles(tab: BrowserTab) -> List<Text> { tab.texts(css("[role=log] b")) }
 
+// All that a shortcut can change: the open valves, the sound and the pause.
+pub fn shortcut_effects(tab: BrowserTab) -> List<Text> {
+  var names = open_valves(tab)
+  if tab.count(css("[aria-label=Mute][aria-pressed=true]")) == 1 { names.push("muted") }
+  if tab.is_visible("Resume") { names.push("paused") }
+  names
+}
+
 // All that the cockpit says about the flight.
 pub fn readings(tab: BrowserTab) -> List<Text> {
   tab.texts(css("[role=timer], .gauge, .cargo li, [role=log] li, .valve.stuck")) + open_valves(tab)

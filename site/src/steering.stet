@@ -1,20 +1,12 @@
 // Turns drags and arrow keys into an aim for the hot spot.
 import page
+import ./double_press
 import ./draw/frame { stage_span }
 import ./game
 import ./rules/point { Point }
 
 // How far ahead of the hot spot an arrow key puts the aim.
 const lead = 400
-
-// The two halves of a double press are at most this far apart.
-pub const double_press_ms = 500.0
-const double_press_pixels = 30.0
-
-data Lift { x: F64, y: F64, time: F64 }
-
-// Where a pointer was last let go while the clock was stopped.
-var lift_before_flight: Lift? = none
 
 var held_arrows = Set<Point>()
 
@@ -42,20 +34,8 @@ fn from_middle(share: F64) -> Int {
   ((share - 0.5) * stage_span).round().to_int_clamped(-99_999, 99_999)
 }
 
-pub fn note_lift(event: PointerEvent) {
-  if game.phase == :flying { return }
-  @lift_before_flight = Lift { x: event.client_x, y: event.client_y, time: event.time_stamp }
-}
-
-// Whether this is the rest of a double press on a button such as Resume, which has since gone.
-pub fn is_echo(event: PointerEvent) -> Bool {
-  lift = @lift_before_flight else return false
-  event.time_stamp - lift.time < double_press_ms
-    and (event.client_x - lift.x).hypot(event.client_y - lift.y) < double_press_pixels
-}
-
 fn aim_at(event: PointerEvent) {
-  if not is_echo(event) { game.steer(place_of(event)) }
+  if not double_press.is_echo(event) { game.steer(place_of(event)) }
 }
 
 pub fn grab(event: PointerEvent) {

@@ -132,43 +132,6 @@ test "when one of two drags ends, the other steers" {
   expect is_aimed_at(tab, Point { y: -2850 })
 }
 
-test "a double click on Begin leaves the fire in the middle" {
-  tab = open_tab("/")
-  tab.set_frame_rate(5)
-  tab.point_at("Begin reentry", 400.0, 20.0)
-  tab.double_click("Begin reentry")
-  wait(1s)
-  expect is_aimed_at(tab, Point {})
-}
-
-test "a double press that starts the clock works no control under it, but a later press does" {
-  set_time_limit(120s)
-  (button, is_touch) = (each("Begin reentry", "Resume", "Start over"), each(false, true))
-  tab = start_flight()
-
-  // At this size, the help's Start over lies over a valve.
-  if button == "Start over" { tab.resize(1440, 900) }
-  valves = tab.bounding_boxes(css(".valve"))
-  tab.press("p")
-  if button == "Begin reentry" { tab.click("Missions") }
-  wait(1s)
-
-  // The press is over a valve if the button hides one, and otherwise over the bare shield.
-  box = tab.bounding_box(button)
-  hidden = valves.first_where(valve => valve.overlaps(box))
-  expect (hidden is not none) == (button == "Start over")
-  spot = hidden else box
-  x = (max(box.x, spot.x) + min(box.x + box.width, spot.x + spot.width)) / 2.0
-  y = (max(box.y, spot.y) + min(box.y + box.height, spot.y + spot.height)) / 2.0
-  press_at(tab, button, x - box.x, y - box.y, is_touch)
-  for is_late in [false, true] {
-    press_at(tab, css("main"), x, y, is_touch)
-    wait(1s)
-    is_untouched = is_aimed_at(tab, Point {}) and open_valves(tab).is_empty()
-    expect is_untouched != is_late
-  }
-}
-
 test "a tap on an arrow key nudges the aim, and holding it goes on to the edge" {
   tab = start_flight()
   tab.press("down")

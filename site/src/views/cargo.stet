@@ -9,7 +9,6 @@ import ../press { Presses }
 import ../rules/crate { Crate, Kind }
 import ../rules/flight { Outcome, douse_cost }
 import ../rules/units { whole_degrees }
-import ../steering
 import ./button { Pressable }
 import ./instruments { Bar }
 
@@ -72,7 +71,7 @@ view DouseButton(kind: Kind) {
     disabled={game.phase == :watching}
     aria-label="Douse {kind.label}"
     presses={edit @presses}
-    on.press={if not steering.is_echo(value.event) { dousing.douse(kind) }}
+    on.press={dousing.douse(kind)}
   />
 }
 

@@ -99,22 +99,6 @@ test "a mouse that slides off a gauge or a button presses neither" {
   expect coolant(tab) == "3,600 left, 0 spent" and not tab.is_visible("Resume")
 }
 
-// A press outside the help resumes the flight.
-test "a double press over a gauge in a pause douses nothing, but a later press does" {
-  set_time_limit(120s)
-  (tab, is_touch) = (start_flight(valves: valves_to_every_crate), each(false, true))
-  gauge = tab.bounding_box("Douse Living")
-  tab.press("p")
-  wait(1s)
-  help = tab.bounding_box(css("dialog"))
-  press_at(tab, css("dialog"), gauge.x + 15.0 - help.x, gauge.y + 15.0 - help.y, is_touch)
-  for (delay, splashes) in [(0s, 0), (1s, 1)] {
-    wait(delay)
-    press_at(tab, css("main"), gauge.x + 15.0, gauge.y + 15.0, is_touch)
-    expect tab.count(css(".splash")) == splashes and not tab.is_visible("Resume")
-  }
-}
-
 test "on a phone, a tap douses a crate until it's lost, and neither notice moves anything" {
   set_time_limit(240s)
   tab = start_flight()

@@ -76,28 +76,6 @@ test "a second finger that slides off a button, or is interrupted, doesn't press
   expect lit_header_buttons(tab) == ["3×", "Mute"]
 }
 
-// Pause gives way to the help's backdrop, and Resume to the bare shield.
-test "a double tap on Pause or Resume counts once, with another finger down or without" {
-  set_time_limit(120s)
-  tab = start_flight()
-  if each(false, true) { tab.finger_down(css("main"), 3.0, 3.0) }
-  for button in ["Pause", "Resume"] {
-    box = tab.bounding_box(button)
-    for _ in 0..2 {
-      // While the help is open, all of the window counts as part of it.
-      layer = if tab.is_visible("Resume") { css("dialog") } else { css("main") }
-      corner = tab.bounding_box(layer)
-      tab.finger_down(layer, box.x + 15.0 - corner.x, box.y + 15.0 - corner.y, finger: 2)
-      tab.finger_up(finger: 2)
-    }
-
-    expect tab.is_visible("Resume") == (button == "Pause")
-    wait(600ms)
-  }
-
-  expect is_aimed_at(tab, Point {})
-}
-
 test "the buttons of every other screen take a tap while another finger is down" {
   set_time_limit(480s)
   tab = start_flight()

@@ -8,17 +8,7 @@ import ../rules/flight { douse_cost }
 import ../rules/shield { tank_temperature }
 import ../rules/units { countdown_text, whole_degrees }
 import ./briefing { Lessons }
-import ./button { Button, Press }
-
-fn resume(press: Press) {
-  keys.note_start(press)
-  game.resume()
-}
-
-fn start_over(press: Press) {
-  keys.note_start(press)
-  game.start_over()
-}
+import ./button { Button }
 
 pub view PauseDialog() {
   <dialog.Dialog aria-label="Paused" on.close={game.resume()} on.keydown={keys.press(event)}>
@@ -44,8 +34,8 @@ pub view PauseDialog() {
         " mutes."
       </p>
       <div class="row">
-        <Button class="primary" autofocus on.press={resume(value)}>"Resume"</Button>
-        <Button on.press={start_over(value)}>"Start over"</Button>
+        <Button class="primary" autofocus on.press={game.resume()}>"Resume"</Button>
+        <Button on.press={game.start_over()}>"Start over"</Button>
         <Button on.press={game.return_to_briefing()}>"Missions"</Button>
       </div>
     </div>

@@ -47,7 +47,7 @@ pub view ValveButton(pipe: Pipe) {
     aria-label={pipe.title()}
     aria-pressed={@valve.is_open}
     presses={edit @presses}
-    on.press={if value.way == :key or not steering.is_echo(value.event) { game.press(pipe) }}
+    on.press={game.press(pipe)}
     on.pointermove={slide(event)}
     on.pointerup={steering.let_go(event)}
     on.pointercancel={steering.let_go(event)}
