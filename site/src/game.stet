@@ -1,18 +1,16 @@
 // The state of the game, and the clock that drives it.
 import router
-import storage
-import ./draw/vector { Vector }
+import ./demo
+import ./logbook
 import ./replay
 import ./rules/alerts { alerts_of }
-import ./rules/autopilot
 import ./rules/crate { Kind }
 import ./rules/flight { Flight, Outcome }
 import ./rules/mission { Mission }
 import ./rules/pipes { Pipe }
 import ./rules/point { Point }
 import ./rules/recording { Recording }
-import ./rules/records { Records, landing_of }
-import ./rules/units { ticks_per_second }
+import ./ticker { Ticker }
 
 // A longer gap between frames is a stall, which shouldn't cost the player any shield.
 const longest_frame_ms = 250.0
@@ -24,13 +22,12 @@ pub var phase = Phase.briefing
 pub var mission = Mission.orbit
 var seed = 0
 
-// The player's flight, and one that the autopilot flies behind the briefing.
+// The player's flight.
 pub var recording = Recording(:orbit, 0)
-var demo = demonstration()
 
 // The flight that's on the screen.
 pub live flight = match @phase {
-  :briefing => @demo
+  :briefing => demo.flight
   :watching => @recording.moments[replay.tick]
   else => @recording.flight
 }
@@ -40,11 +37,13 @@ pub live alerts = alerts_of(@flight)
 // How many seconds of the flight pass in each real one.
 pub var pace = 3
 
-// The part of a tick that has passed since the last whole one.
-pub var ticks_owed = 0.0
+pub var ticker = Ticker()
 
-// The rules move the hot spot once a tick. This is where it is in between, so that it glides.
-pub live hot_spot = Vector.at(@flight.hot_spot).mix(Vector.at(@next_hot_spot), @ticks_owed)
+pub live hot_spot = if @phase == :briefing {
+  demo.hot_spot
+} else {
+  @ticker.glide(@flight.hot_spot, @next_hot_spot)
+}
 
 live next_hot_spot = if @phase == :watching and not @flight.has_landed() {
   @recording.moments[replay.tick + 1].hot_spot
@@ -53,16 +52,6 @@ live next_hot_spot = if @phase == :watching and not @flight.has_landed() {
 }
 
 pub var seconds_since_fire = 0.0
-
-live logbook = storage.slot("records", Records {})
-pub live bests = @logbook.value
-
-// It joins the flight when the fire is already worth seeing.
-fn demonstration() -> Flight {
-  var shown = Flight(:orbit, 0)
-  for _ in 0..150 * ticks_per_second { autopilot.fly_one_tick(edit shown) }
-  shown
-}
 
 pub fn choose(chosen: Mission) { @mission = chosen }
 
@@ -74,13 +63,13 @@ pub fn launch() {
 
 pub fn start_over() {
   @recording = Recording(@mission, @seed)
-  @ticks_owed = 0.0
+  @ticker = Ticker()
   @seconds_since_fire = 0.0
   @phase = :flying
 }
 
 pub fn return_to_briefing() {
-  @demo = demonstration()
+  demo.restart()
   @phase = :briefing
 }
 
@@ -93,7 +82,7 @@ pub fn resume() {
 }
 
 fn land() {
-  if landing_of(@recording) is some(landing) { @logbook.change(it => it.enter(landing)) }
+  logbook.enter(@recording)
   @phase = :descending
 }
 
@@ -105,7 +94,7 @@ pub fn watch() {
   if @phase != :recovered { return }
   replay.rewind()
   replay.set_pace(@pace)
-  @ticks_owed = 0.0
+  @ticker = Ticker()
   @phase = :watching
 }
 
@@ -118,7 +107,7 @@ pub live can_take_over = @phase == :watching and not @flight.has_landed()
 pub fn take_over() {
   if not @can_take_over { return }
   @recording.take_over(replay.tick)
-  @ticks_owed = 0.0
+  @ticker = Ticker()
   @seconds_since_fire = 0.0
   @phase = :paused
 }
@@ -155,28 +144,17 @@ task keep_time {
 
 fn pass_time(seconds: F64) {
   match @phase {
-    :briefing => {
-      for _ in 0..ticks_in(seconds, @pace) { autopilot.fly_one_tick(edit @demo) }
-      if @demo.has_landed() { @demo = Flight(:orbit, 0) }
-    }
+    :briefing => demo.pass_time(seconds, @pace)
     :flying => {
-      for _ in 0..ticks_in(seconds, @pace) { @recording.advance() }
+      for _ in 0..@ticker.ticks_in(seconds, @pace) { @recording.advance() }
       if @flight.has_landed() { land() }
     }
     :descending => {
       @seconds_since_fire += seconds
       if @seconds_since_fire >= seconds_of_descent { recover() }
     }
-    :watching if replay.is_running => replay.step(ticks_in(seconds, replay.pace))
-    :watching => @ticks_owed = 0.0
+    :watching if replay.is_running => replay.step(@ticker.ticks_in(seconds, replay.pace))
+    :watching => @ticker = Ticker()
     :paused | :recovered => return
   }
-}
-
-// How many whole ticks are due after this much real time. The remainder is kept for the next frame.
-fn ticks_in(seconds: F64, speed: Int) -> Int {
-  @ticks_owed += seconds * F64(speed * ticks_per_second)
-  due = @ticks_owed.floor()
-  @ticks_owed -= due
-  due.to_int() else panic("a frame is only a few ticks long")
 }

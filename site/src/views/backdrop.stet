@@ -45,7 +45,7 @@ fn animate(canvas: HTMLCanvasElement, layer: Layer) {
 // In a replay the flames follow the flight's clock, as if at 3×, so a moment always looks the same.
 fn animation_time(now: F64) -> F64 {
   if game.phase != :watching { return now / 1000.0 }
-  (F64(game.flight.tick) + game.ticks_owed) / F64(3 * ticks_per_second)
+  (F64(game.flight.tick) + game.ticker.owed) / F64(3 * ticks_per_second)
 }
 
 fn paint(pen: Pen, frame: Frame, layer: Layer) {

@@ -1,6 +1,7 @@
 // The first screen, which explains the game and offers its missions.
 import icons { Icon }
 import ../game
+import ../logbook
 import ../rules/mission { Mission }
 import ../sound
 import ./button { Button }
@@ -67,7 +68,7 @@ view MissionCard(mission: Mission) {
     <FireProfile mission={mission}/>
     <b>{mission.title}</b>
     <small>{blurb(mission)}</small>
-    if game.bests.best(mission) is some(best) {
+    if logbook.bests.best(mission) is some(best) {
       <small class="best">
         "Best: {best.saved} of 6, with {best.coolant_left.with_commas()} coolant left"
       </small>
