@@ -18,7 +18,7 @@ fn well_under_way() -> Flight {
 
 pub fn restart() { @flight = well_under_way() }
 
-pub fn pass_time(seconds: F64, pace: Int) {
+pub fn fly(seconds: F64, pace: Int) {
   for _ in 0..@ticker.ticks_in(seconds, pace) { autopilot.fly_one_tick(edit @flight) }
   if @flight.has_landed() { @flight = Flight(:orbit, 0) }
 }

@@ -1,6 +1,7 @@
 // What the player is looking at after splashdown.
 import ./draw/scars { Lens }
 import ./game
+import ./on_screen
 import ./rules/crate { Kind }
 import ./rules/honeycomb { TileId, centers, nearest_tile }
 import ./rules/point { Point }
@@ -9,7 +10,7 @@ import ./steering
 pub var tile: TileId = 0
 pub var lens = Lens.scars
 pub var opened = Set<Kind>()
-pub live opened_crates = game.flight.cabin.crates.filter(crate => @opened.has(crate.kind))
+pub live opened_crates = on_screen.flight.cabin.crates.filter(crate => @opened.has(crate.kind))
 
 // The deck stays as it was while its flight is watched.
 task start_afresh {

@@ -3,6 +3,7 @@ import storage
 import ./draw/splashdown { seconds_to_splash }
 import ./game
 import ./inspection
+import ./on_screen
 import ./rules/pipes { Pipe }
 import ./speaker { Audio }
 
@@ -26,8 +27,8 @@ task watch_visibility {
 
 live rush = match game.phase {
   _ if @is_muted or @is_hidden => 0.0
-  :flying => F64(game.flight.fire()) / 160.0
-  :descending if 0.0 < game.seconds_since_fire - seconds_to_splash < 0.5 => 0.9
+  :flying => F64(on_screen.flight.fire()) / 160.0
+  :descending if 0.0 < game.seconds_descending - seconds_to_splash < 0.5 => 0.9
   else => 0.0
 }
 
@@ -43,11 +44,11 @@ data Tally { alarms: Int, open_valves: Int, good_news: Int, bad_news: Int }
 live tally = take_tally()
 
 fn take_tally() -> Tally {
-  crates = game.flight.cabin.crates
+  crates = on_screen.flight.cabin.crates
   opened = inspection.opened_crates
   Tally {
-    alarms: game.alerts.count(alert => alert.is_alarm()),
-    open_valves: Pipe.all.count(pipe => game.flight.plumbing.valve(pipe).is_open),
+    alarms: on_screen.alerts.count(alert => alert.is_alarm()),
+    open_valves: Pipe.all.count(pipe => on_screen.flight.plumbing.valve(pipe).is_open),
     good_news: opened.count(crate => not crate.is_lost),
     bad_news: (crates + opened).count(crate => crate.is_lost),
   }

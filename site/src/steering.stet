@@ -3,6 +3,7 @@ import page
 import ./double_press
 import ./draw/frame { stage_span }
 import ./game
+import ./on_screen
 import ./rules/point { Point }
 
 // How far ahead of the hot spot an arrow key puts the aim.
@@ -63,7 +64,7 @@ pub fn hold_key(event: KeyEvent) {
 pub fn release_key(event: KeyEvent) { @held_arrows.swap_remove(arrow(event.key) else return) }
 
 fn follow_arrows() {
-  var aim = game.flight.hot_spot
+  var aim = on_screen.flight.hot_spot
   for step in @held_arrows { aim = Point { x: aim.x + step.x, y: aim.y + step.y } }
   game.steer(aim)
 }

@@ -1,11 +1,11 @@
-import ../game
+import ../on_screen
 
 pub view AlertList() {
   <ul role="log" aria-label="Alerts">
-    for alert in game.alerts key alert.title() {
+    for alert in on_screen.alerts key alert.title() {
       <li class="panel" class.in-danger={alert.is_alarm()}>
         <b>{alert.title()}</b>
-        <small>{alert.advice(game.flight.plumbing.tank.left > 0)}</small>
+        <small>{alert.advice(on_screen.flight.plumbing.tank.left > 0)}</small>
       </li>
     }
   </ul>

@@ -10,6 +10,8 @@ import ../draw/splashdown { draw_splashdown }
 import ../draw/vector { Vector }
 import ../game
 import ../inspection
+import ../on_screen
+import ../replay
 import ../rules/units { ticks_per_second }
 
 // The sky and the flames cover the screen many times over. They're much quicker to paint with few
@@ -45,7 +47,7 @@ fn animate(canvas: HTMLCanvasElement, layer: Layer) {
 // In a replay the flames follow the flight's clock, as if at 3×, so a moment always looks the same.
 fn animation_time(now: F64) -> F64 {
   if game.phase != :watching { return now / 1000.0 }
-  (F64(game.flight.tick) + game.ticker.owed) / F64(3 * ticks_per_second)
+  replay.position / F64(3 * ticks_per_second)
 }
 
 fn paint(pen: Pen, frame: Frame, layer: Layer) {
@@ -53,14 +55,14 @@ fn paint(pen: Pen, frame: Frame, layer: Layer) {
     (:descending | :recovered, :soft) => draw_dawn(pen, frame)
     (:descending, :sharp) => {
       draw_sea(pen, frame)
-      draw_splashdown(pen, game.seconds_since_fire)
+      draw_splashdown(pen, game.seconds_descending)
     }
     (:recovered, :sharp) => {
       draw_sea(pen, frame)
-      draw_cold_shield(pen, game.flight.shield, inspection.lens, inspection.tile)
+      draw_cold_shield(pen, on_screen.flight.shield, inspection.lens, inspection.tile)
     }
-    (_, :soft) => scene.draw_surroundings(pen, frame, game.flight, game.hot_spot)
-    (_, :sharp) => scene.draw_capsule(pen, frame, game.flight, game.hot_spot)
+    (_, :soft) => scene.draw_surroundings(pen, frame, on_screen.flight, on_screen.hot_spot)
+    (_, :sharp) => scene.draw_capsule(pen, frame, on_screen.flight, on_screen.hot_spot)
   }
 }
 

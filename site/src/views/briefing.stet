@@ -2,6 +2,7 @@
 import icons { Icon }
 import ../game
 import ../logbook
+import ../on_screen
 import ../rules/mission { Mission }
 import ../sound
 import ./button { Button }
@@ -21,7 +22,7 @@ fn begin() {
 
 pub view Briefing() {
   <div class="screen briefing">
-    <div id="stage"><CrateMarkers crates={game.flight.cabin.crates}/></div>
+    <div id="stage"><CrateMarkers crates={on_screen.flight.cabin.crates}/></div>
     <div class="words">
       <h1>"Nine Minutes " <span>"of Fire"</span></h1>
       <p class="lead">"Six sealed crates are falling home behind forty millimeters of shield."</p>

@@ -5,6 +5,7 @@ import ../dousing
 import ../draw/frame { stage_percent }
 import ../draw/vector { Vector }
 import ../game
+import ../on_screen
 import ../press { Presses }
 import ../rules/crate { Crate, Kind }
 import ../rules/flight { Outcome, douse_cost }
@@ -25,7 +26,7 @@ pub view CargoGauges() {
   <section class="panel cargo">
     <h2>"Cargo"<span>"Now / limit"</span></h2>
     <ul>
-      for crate in game.flight.cabin.crates key crate.kind { <CrateGauge crate={crate}/> }
+      for crate in on_screen.flight.cabin.crates key crate.kind { <CrateGauge crate={crate}/> }
     </ul>
   </section>
 }

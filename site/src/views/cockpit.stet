@@ -1,6 +1,8 @@
 // The screen on which the capsule is flown.
 import icons { Icon }
 import ../game
+import ../on_screen
+import ../pacing
 import ../replay
 import ../sound
 import ../steering
@@ -13,7 +15,7 @@ import ./valves { ShieldValves }
 
 pub view Cockpit() {
   <div class="screen cockpit" class.watching={game.phase == :watching}>
-    <header class="panel"><h1>{game.flight.mission.title}</h1><Countdown/><Controls/></header>
+    <header class="panel"><h1>{on_screen.flight.mission.title}</h1><Countdown/><Controls/></header>
     <div id="stage">
       <div
         class="grip"
@@ -22,7 +24,7 @@ pub view Cockpit() {
         on.pointerup={steering.let_go(event)}
         on.pointercancel={steering.let_go(event)}
       ></div>
-      <CrateMarkers crates={game.flight.cabin.crates}/>
+      <CrateMarkers crates={on_screen.flight.cabin.crates}/>
       <ShieldValves/>
       if game.recording.is_practice { <span class="tag practice">"Practice"</span> }
       if game.phase == :watching { <span class="tag replay">"Replay"</span> }
@@ -39,7 +41,7 @@ view Controls() {
       <Speed chosen={replay.pace} on.choose={replay.set_pace(value)}/>
       <PlayButtons/>
     } else {
-      <Speed chosen={game.pace} on.choose={game.set_pace(value)}/>
+      <Speed chosen={pacing.pace} on.choose={pacing.set_pace(value)}/>
       <Button
         class="ghost icon"
         aria-label="Mute"

@@ -6,7 +6,7 @@ import ./button { Button }
 pub view Descent() {
   <div class="screen descent">
     <h1>
-      if game.seconds_since_fire < seconds_to_splash { "Three good chutes" } else { "Splashdown" }
+      if game.seconds_descending < seconds_to_splash { "Three good chutes" } else { "Splashdown" }
     </h1>
     <div id="stage"></div>
     <Button on.press={game.recover()}>"Skip"</Button>

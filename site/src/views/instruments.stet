@@ -1,5 +1,5 @@
 // The clock, the coolant gauge and the cabin's thermometer.
-import ../game
+import ../on_screen
 import ../rules/cabin { alarm_degrees }
 import ../rules/mission { Mission }
 import ../rules/units { clock_text, countdown_text, flight_ticks, whole_degrees }
@@ -8,10 +8,10 @@ import ./valves { ValveButton }
 pub view Countdown() {
   <div class="countdown">
     <p>
-      <strong role="timer">{countdown_text(game.flight.tick)}</strong>
+      <strong role="timer">{countdown_text(on_screen.flight.tick)}</strong>
       <small>"of fire left"</small>
     </p>
-    <FireProfile mission={game.flight.mission} tick={game.flight.tick}/>
+    <FireProfile mission={on_screen.flight.mission} tick={on_screen.flight.tick}/>
   </div>
 }
 
@@ -38,8 +38,8 @@ pub view FireProfile(mission: Mission, tick: Int = 0) {
 }
 
 pub view CoolantGauge() {
-  live tank = game.flight.plumbing.tank
-  live running = game.flight.running.size
+  live tank = on_screen.flight.plumbing.tank
+  live running = on_screen.flight.running.size
 
   <section class="panel gauge coolant">
     <h2>"Coolant"</h2>
@@ -61,9 +61,9 @@ pub view CoolantGauge() {
 }
 
 pub view CabinGauge() {
-  live degrees = whole_degrees(game.flight.cabin.air)
+  live degrees = whole_degrees(on_screen.flight.cabin.air)
 
-  <section class="panel gauge cabin" class.in-danger={game.flight.cabin.is_too_hot()}>
+  <section class="panel gauge cabin" class.in-danger={on_screen.flight.cabin.is_too_hot()}>
     <h2>"Cabin air"</h2>
     <p><strong>"{@degrees}°"</strong></p>
     <Bar amount={@degrees} whole={alarm_degrees}/>

@@ -3,6 +3,7 @@ import widgets/dialog
 import widgets/shortcuts { KeyCaps }
 import ../game
 import ../keys
+import ../on_screen
 import ../rules/crate { douse_degrees }
 import ../rules/flight { douse_cost }
 import ../rules/shield { tank_temperature }
@@ -15,7 +16,9 @@ pub view PauseDialog() {
     <div class="stack">
       <h2>"Paused"</h2>
       if game.recording.is_practice {
-        <p>"Practice, at {countdown_text(game.flight.tick)}. It won't change your best landing."</p>
+        <p>
+          "Practice, at {countdown_text(on_screen.flight.tick)}. It won't change your best landing."
+        </p>
       }
       <Lessons/>
       <p class="muted">

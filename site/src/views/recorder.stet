@@ -40,7 +40,7 @@ pub view Recorder() {
           "Choose a mark to see what went wrong."
         }
       </p>
-      <Button class="primary" disabled={not game.can_take_over} on.press={game.take_over()}>
+      <Button class="primary" disabled={not replay.can_take_over} on.press={replay.take_over()}>
         "Take over here"
       </Button>
     </footer>

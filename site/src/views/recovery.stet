@@ -2,6 +2,9 @@
 import ../draw/scars { Lens }
 import ../game
 import ../inspection
+import ../on_screen
+import ../pacing
+import ../replay
 import ../rules/pipes { pipe_under }
 import ../rules/tile { Tile }
 import ../rules/units { millimeters_text, whole_degrees }
@@ -12,10 +15,10 @@ import ./unpacking { Unpacking }
 pub view Recovery() {
   <div class="screen recovery">
     <header class="panel">
-      <h1>{game.flight.mission.title}</h1>
+      <h1>{on_screen.flight.mission.title}</h1>
       if game.recording.is_practice { <span class="tag">"Practice"</span> }
       <div class="choices">
-        <Button on.press={game.watch()}>"Watch the flight"</Button>
+        <Button on.press={replay.open(pacing.pace)}>"Watch the flight"</Button>
         <Button on.press={game.start_over()}>"Fly it again"</Button>
         <Button on.press={game.return_to_briefing()}>"Missions"</Button>
       </div>
@@ -46,7 +49,7 @@ fn verdict(tile: Tile) -> Str {
 }
 
 view TileReport() {
-  live tile = game.flight.shield.tiles[inspection.tile]
+  live tile = on_screen.flight.shield.tiles[inspection.tile]
 
   <section class="panel tile-report">
     <h2>"Tile {inspection.tile + 1}"</h2>
@@ -61,15 +64,15 @@ view TileReport() {
 }
 
 view FlightReport() {
-  live tank = game.flight.plumbing.tank
+  live tank = on_screen.flight.plumbing.tank
 
   <section class="panel flight-report">
     <h2>"Whole shield"</h2>
     <dl>
       <Figure name="Average left">
-        {millimeters_text(game.flight.shield.average_thickness())}
+        {millimeters_text(on_screen.flight.shield.average_thickness())}
       </Figure>
-      <Figure name="Holes">{game.flight.shield.hole_count()}</Figure>
+      <Figure name="Holes">{on_screen.flight.shield.hole_count()}</Figure>
       <Figure name="Coolant spent">{@tank.spent.with_commas()}</Figure>
       <Figure name="Coolant left">{@tank.left.with_commas()}</Figure>
     </dl>

@@ -2,6 +2,7 @@
 import icons { Icon }
 import ../game
 import ../inspection
+import ../on_screen
 import ../rules/crate { Crate }
 import ../rules/units { countdown_text, whole_degrees }
 import ./button { Button }
@@ -17,9 +18,9 @@ table remark(saved: Int) -> Str {
 }
 
 pub view Unpacking() {
-  live crates = game.flight.cabin.crates
+  live crates = on_screen.flight.cabin.crates
   live sealed = @crates.size - inspection.opened.size
-  live saved = game.flight.cabin.saved_count()
+  live saved = on_screen.flight.cabin.saved_count()
 
   <section class="panel unpacking">
     <p role="status">
@@ -53,7 +54,7 @@ view CrateOnDeck(crate: Crate) {
 }
 
 view Inside(crate: Crate) {
-  live contents = contents_of(game.flight.mission, crate.kind)
+  live contents = contents_of(on_screen.flight.mission, crate.kind)
 
   <span class="picture"><Icon name={@contents.picture}/></span>
   <b>{@contents.name}</b>

@@ -3,6 +3,7 @@
 import ../draw/frame { stage_percent }
 import ../draw/pipework { valve_place }
 import ../game
+import ../on_screen
 import ../press { Presses }
 import ../rules/pipes { Pipe }
 import ../steering
@@ -27,7 +28,7 @@ pub view ShieldValves() {
 }
 
 pub view ValveButton(pipe: Pipe) {
-  live valve = game.flight.plumbing.valve(pipe)
+  live valve = on_screen.flight.plumbing.valve(pipe)
   var presses = Presses(:valve)
 
   // The fire is often under a valve, so a press that slides off one becomes a drag of the fire.
