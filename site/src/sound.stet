@@ -49,8 +49,8 @@ fn take_tally() -> Tally {
   Tally {
     alarms: on_screen.alerts.count(alert => alert.is_alarm()),
     open_valves: Pipe.all.count(pipe => on_screen.flight.plumbing.valve(pipe).is_open),
-    good_news: opened.count(crate => not crate.is_lost),
-    bad_news: (crates + opened).count(crate => crate.is_lost),
+    good_news: opened.count(crate => not crate.is_lost()),
+    bad_news: (crates + opened).count(crate => crate.is_lost()),
   }
 }
 

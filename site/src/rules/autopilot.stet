@@ -34,7 +34,7 @@ fn appeal(flight: Flight, id: TileId) -> Int {
 }
 
 fn threat(crate: Crate, place: Point) -> Int {
-  if crate.is_lost { return 0 }
+  if crate.is_lost() { return 0 }
   max(hot_spot_radius - crate.bay.center().distance(place), 0) * 30 / crate.kind.limit
 }
 

@@ -1,6 +1,6 @@
 // The cabin behind the shield, whose air warms all the crates at once.
 import ./crate {
-  Crate, differs_only_by_cooling, has_followed, is_fairly_blamed, is_fairly_judged,
+  Crate, Kind, differs_only_by_cooling, has_followed, is_fairly_blamed, is_fairly_judged,
   room_temperature,
 }
 import ./shield { Shield, tank_temperature }
@@ -36,7 +36,7 @@ pub fn Cabin.new(take crates: List<Crate>) -> Cabin {
 
 pub fn Cabin.is_too_hot(self) -> Bool { whole_degrees(@air) > alarm_degrees }
 
-pub fn Cabin.saved_count(self) -> Int { @crates.count(crate => not crate.is_lost) }
+pub fn Cabin.saved_count(self) -> Int { @crates.count(crate => not crate.is_lost()) }
 
 pub fn Cabin.short_circuit(edit self) { @shorted_for = ticks_of_short_circuit }
 
@@ -56,7 +56,11 @@ pub fn Cabin.chill(edit self) {
   @air -= (@air - tank_temperature) / chiller_lag
 }
 
-pub fn Cabin.douse(edit self, index: Int) { @crates[index].douse() }
+pub fn Cabin.douse(edit self, kind: Kind) {
+  for edit crate in @crates {
+    if crate.kind == kind { crate.douse() }
+  }
+}
 
 // Some crates may be cooler, and nothing else has changed.
 pub spec fn differs_only_by_douses(now: Cabin, earlier: Cabin) -> Bool {

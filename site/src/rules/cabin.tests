@@ -19,7 +19,7 @@ test "a hole cooks the crate behind it, and spares a frailer one across the shie
     cabin.warm(shield, 0)
   }
 
-  expect cabin.crates.map(crate => crate.is_lost) == [true, false]
+  expect cabin.crates.map(crate => crate.is_lost()) == [true, false]
   expect cabin.saved_count() == 1
 }
 

@@ -32,19 +32,21 @@ pub type Crate {
   pub readonly bay: Bay,
   pub readonly temperature: Temperature = room_temperature,
   pub readonly peak: Temperature = room_temperature,
-  pub readonly is_lost: Bool = false,
+
+  // It's none for as long as the crate is safe.
   pub readonly lost_to: Cause? = none,
 }
   // The two figures that the player is shown always explain the crate's fate.
-  claim @is_lost == (whole_degrees(@peak) > @kind.limit)
+  claim (@lost_to is not none) == (whole_degrees(@peak) > @kind.limit)
   claim @temperature <= @peak
-  claim @is_lost == (@lost_to is not none)
 
 pub fn Crate.new(kind: Kind, bay: Bay) -> Crate {
-  claim not result.is_lost
+  claim not result.is_lost()
 
   Crate { kind, bay }
 }
+
+pub fn Crate.is_lost(self) -> Bool { @lost_to is not none }
 
 // A crate is lost if it already was, or if its own gauge now reads more than its limit, and for no
 // other reason. It keeps its label and its bay, and its peak is the most that it has really been.
@@ -52,7 +54,7 @@ pub spec fn is_fairly_judged(now: Crate, earlier: Crate) -> Bool {
   now.kind == earlier.kind
     and now.bay == earlier.bay
     and now.peak == max(earlier.peak, now.temperature)
-    and now.is_lost == (earlier.is_lost or whole_degrees(now.temperature) > now.kind.limit)
+    and now.is_lost() == (earlier.is_lost() or whole_degrees(now.temperature) > now.kind.limit)
 }
 
 // It has moved toward the temperature around it, if that differs by a degree, and never past it.
@@ -70,7 +72,7 @@ pub spec fn is_fairly_blamed(
   air: Temperature,
   from_bay: Temperature,
 ) -> Bool {
-  if now.is_lost and not earlier.is_lost {
+  if now.is_lost() and not earlier.is_lost() {
     (now.lost_to == Cause.cabin_air) == (air - 18 * degree > from_bay)
   } else {
     now.lost_to == earlier.lost_to
@@ -85,8 +87,7 @@ pub fn Crate.soak(edit self, air: Temperature, from_bay: Temperature) {
 
   @temperature += (air + from_bay - @temperature) / insulation_lag
   @peak = max(@peak, @temperature)
-  if not @is_lost and @temperature > @kind.limit * degree {
-    @is_lost = true
+  if @lost_to is none and @temperature > @kind.limit * degree {
     @lost_to = if air - room_temperature > from_bay { :cabin_air } else { :own_tiles }
   }
 }
@@ -99,10 +100,10 @@ pub fn Crate.douse(edit self) {
 
 pub spec fn differs_only_by_cooling(now: Crate, earlier: Crate) -> Bool {
   (now.kind, now.bay, now.peak) == (earlier.kind, earlier.bay, earlier.peak)
-    and (now.is_lost, now.lost_to) == (earlier.is_lost, earlier.lost_to)
+    and now.lost_to == earlier.lost_to
     and now.temperature <= earlier.temperature
 }
 
 pub fn Crate.is_in_danger(self) -> Bool {
-  not @is_lost and whole_degrees(@temperature) >= @kind.limit - warning_margin
+  not @is_lost() and whole_degrees(@temperature) >= @kind.limit - warning_margin
 }

@@ -3,17 +3,17 @@ import ./honeycomb { bays }
 test "a crate survives at its limit, is lost just past it, and doesn't come back" {
   var crate = Crate { kind: :living, bay: bays[0], temperature: 45_000, peak: 45_000 }
   crate.soak(45_149, 0)
-  expect crate.is_in_danger() and not crate.is_lost
+  expect crate.is_in_danger() and not crate.is_lost()
   crate.soak(45_150, 0)
-  expect crate.is_lost and whole_degrees(crate.temperature) == 46
+  expect crate.is_lost() and whole_degrees(crate.temperature) == 46
   for _ in 0..1000 { crate.soak(0, 0) }
-  expect crate.is_lost and not crate.is_in_danger() and crate.peak == 45_001
+  expect crate.is_lost() and not crate.is_in_danger() and crate.peak == 45_001
 }
 
 test "a short blast of heat around a crate doesn't lose it" {
   var crate = Crate(:living, bays[0])
   crate.soak(18 * degree, 1500 * degree)
-  expect crate.temperature == 28 * degree and not crate.is_in_danger() and not crate.is_lost
+  expect crate.temperature == 28 * degree and not crate.is_in_danger() and not crate.is_lost()
 }
 
 test "the air is blamed only if it added more than the bay did, and the blame never shifts" {

@@ -1,7 +1,7 @@
 // A whole reentry. A page can change one only by `steer`, `press`, `douse` and `advance`.
 import random
 import ./cabin { Cabin, air_left_alone, differs_only_by_douses, is_just_as_warm }
-import ./crate { Kind, is_fairly_judged }
+import ./crate { Crate, Kind, is_fairly_judged }
 import ./honeycomb { tile_count }
 import ./mission { Mission }
 import ./pipes { Pipe, is_in_flow_order }
@@ -54,7 +54,7 @@ pub type Flight {
 
 pub fn Flight.new(mission: Mission, seed: Int) -> Flight {
   claim result.plumbing.tank.left == result.plumbing.tank.capacity == mission.coolant
-  claim every crate in result.cabin.crates { not crate.is_lost }
+  claim every crate in result.cabin.crates { not crate.is_lost() }
   claim every pipe: Pipe { not result.plumbing.valve(pipe).is_open }
 
   var rng = random.new(seed)
@@ -64,6 +64,12 @@ pub fn Flight.new(mission: Mission, seed: Int) -> Flight {
 }
 
 pub fn Flight.has_landed(self) -> Bool { @tick >= flight_ticks }
+
+pub fn Flight.crate(self, kind: Kind) -> read Crate {
+  claim result.kind == kind
+
+  @cabin.crates[Int(kind)]
+}
 
 pub fn Flight.fire(self) -> Int { @mission.fire_at(@tick) }
 
@@ -93,21 +99,21 @@ pub fn Flight.press(edit self, pipe: Pipe) {
 
 // Sends coolant down a crate's pipe, straight to the crate.
 pub fn Flight.douse(edit self, kind: Kind) -> Outcome {
-  spec target = old @cabin.crates[Int(kind)]
+  spec target = old @crate(kind)
   spec tank = old @plumbing.tank
 
   // It's refused for just these reasons, and then nothing changes.
-  claim (result == :already_lost) == target.is_lost
-  claim (result == :too_little_coolant) == (not target.is_lost and tank.left < 50)
+  claim (result == :already_lost) == target.is_lost()
+  claim (result == :too_little_coolant) == (not target.is_lost() and tank.left < 50)
   claim (result == :doused)
-    == (not target.is_lost and tank.left >= 50 and not is_cut_off(old @plumbing, target.bay.pipe))
+    == (not target.is_lost() and tank.left >= 50 and not is_cut_off(old @plumbing, target.bay.pipe))
   claim result == :doused or identical(self, old self)
 
   // It costs exactly 50 units, and takes off 10 degrees, down to 5.
   claim if result == :doused {
     @plumbing.tank.left == tank.left - 50
       and @plumbing.tank.spent == tank.spent + 50
-      and @cabin.crates[Int(kind)].temperature == max(target.temperature - 10 * degree, 5 * degree)
+      and @crate(kind).temperature == max(target.temperature - 10 * degree, 5 * degree)
   }
 
   // Nothing changes but the tank and that crate's temperature, which never rises.
@@ -121,12 +127,12 @@ pub fn Flight.douse(edit self, kind: Kind) -> Outcome {
     if is_cut_off(old @plumbing, crate.bay.pipe) { crate == old @cabin.crates[i] }
   }
 
-  crate = @cabin.crates[Int(kind)]
-  if crate.is_lost { return :already_lost }
+  crate = @crate(kind)
+  if crate.is_lost() { return :already_lost }
   if @plumbing.tank.left < douse_cost { return :too_little_coolant }
   if not @plumbing.has_open_path(crate.bay.pipe) { return :pipe_shut }
   @plumbing.spend(douse_cost)
-  @cabin.douse(Int(kind))
+  @cabin.douse(kind)
   :doused
 }
 

@@ -104,7 +104,7 @@ test "a short circuit overheats the cabin, unless the chiller is open and has co
 
 // What a crate's gauge reads, and the coolant that's left.
 fn figures(flight: Flight, kind: Kind) -> (Int, Int) {
-  (whole_degrees(flight.cabin.crates[Int(kind)].temperature), flight.plumbing.tank.left)
+  (whole_degrees(flight.crate(kind).temperature), flight.plumbing.tank.left)
 }
 
 test "a douse trades 50 units for 10 degrees, and leaves the peak, the air and the tiles alone" {

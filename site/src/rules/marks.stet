@@ -17,7 +17,7 @@ spec fn is_shown(mishap: Mishap, moment: Flight) -> Bool {
     :trouble(trouble) => is_suffering(moment, trouble)
     :first_hole => moment.shield.hole_count() > 0
     :dry_tank => moment.plumbing.tank.left == 0
-    :loss(kind, cause) => moment.cabin.crates[Int(kind)].lost_to == cause
+    :loss(kind, cause) => moment.crate(kind).lost_to == cause
   }
 }
 
@@ -56,7 +56,7 @@ fn mishaps_between(earlier: Flight, now: Flight) -> List<Mishap> {
   if earlier.shield.hole_count() == 0 and now.shield.hole_count() > 0 { mishaps.push(:first_hole) }
   if earlier.plumbing.tank.left > 0 and now.plumbing.tank.left == 0 { mishaps.push(:dry_tank) }
   for i, crate in now.cabin.crates {
-    if crate.lost_to is some(cause) and not earlier.cabin.crates[i].is_lost {
+    if crate.lost_to is some(cause) and not earlier.cabin.crates[i].is_lost() {
       mishaps.push(:loss(crate.kind, cause))
     }
   }

@@ -15,7 +15,7 @@ pub data Incident { tick: Int, trouble: Trouble }
 
 // There's one crate of each kind, and no two share a bay.
 pub fn stow_crates(edit rng: Rng) -> List<Crate> {
-  claim every crate in result { not crate.is_lost }
+  claim every crate in result { not crate.is_lost() }
   claim result.size == Kind.all.size and every i, crate in result { Int(crate.kind) == i }
 
   chosen = rng.sample(bays, Kind.all.size)

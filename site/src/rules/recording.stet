@@ -84,8 +84,8 @@ pub fn Recording.take_over(edit self, tick: Size) {
 // The first moment at which a crate is lost, if there is one.
 pub fn Recording.lost_at(self, kind: Kind) -> Int? {
   claim every tick, moment in @moments {
-    moment.cabin.crates[Int(kind)].is_lost == (result is some(first) and tick >= first)
+    moment.crate(kind).is_lost() == (result is some(first) and tick >= first)
   }
 
-  @moments.find_where(moment => moment.cabin.crates[Int(kind)].is_lost)
+  @moments.find_where(moment => moment.crate(kind).is_lost())
 }

@@ -35,7 +35,7 @@ view CrateGauge(crate: Crate) {
   live degrees = whole_degrees(crate.temperature)
   live notice = dousing.notices.get(crate.kind)
 
-  <li class.in-danger={crate.is_in_danger()} class.lost={crate.is_lost}>
+  <li class.in-danger={crate.is_in_danger()} class.lost={crate.is_lost()}>
     <span class="marker">
       <Icon name={kind_icon(crate.kind)}/>
       <span class="gauge-key"><KeyCaps keys={dousing.key_of(crate.kind)}/></span>
@@ -43,7 +43,7 @@ view CrateGauge(crate: Crate) {
     <p><b>{crate.kind.label}</b><span class="reading">"{@degrees}/{crate.kind.limit}°"</span></p>
     <Bar amount={@degrees} whole={crate.kind.limit}/>
     <small class.covered={@notice is not none}>
-      if crate.is_lost {
+      if crate.is_lost() {
         "Lost. It reached {whole_degrees(crate.peak)}°"
       } else {
         "Cooled by {crate.bay.pipe.route()}"
@@ -92,7 +92,7 @@ pub view CrateMarkers(crates: [Crate], shows_heat: Bool = true) {
     <span
       class="pinned marker"
       class.in-danger={shows_heat and crate.is_in_danger()}
-      class.lost={crate.is_lost}
+      class.lost={crate.is_lost()}
       style.left="{stage_percent(place.x)}%"
       style.top="{stage_percent(place.y)}%"
     >

@@ -41,7 +41,7 @@ view CrateOnDeck(crate: Crate) {
 
   <Button
     class="plain crate"
-    class.lost={crate.is_lost}
+    class.lost={crate.is_lost()}
     aria-expanded={@is_open}
     aria-label={if @is_open { none } else { "Open the {crate.kind.label} crate" }}
     on.press={inspection.open(crate.kind)}
@@ -59,13 +59,13 @@ view Inside(crate: Crate) {
   <span class="picture"><Icon name={@contents.picture}/></span>
   <b>{@contents.name}</b>
   <small class="story">
-    if crate.is_lost { {@contents.if_lost} } else { {@contents.if_saved} }
+    if crate.is_lost() { {@contents.if_lost} } else { {@contents.if_saved} }
   </small>
   if crate.lost_to is some(cause) and game.recording.lost_at(crate.kind) is some(tick) {
     <small class="cause">"Lost at {countdown_text(tick)} to {cause.label}"</small>
   }
   <small class="fate">
-    if crate.is_lost { "Peak" } else { "Saved: peak" }
+    if crate.is_lost() { "Peak" } else { "Saved: peak" }
     " {whole_degrees(crate.peak)}°, limit {crate.kind.limit}°"
   </small>
 }
