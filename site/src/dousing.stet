@@ -1,7 +1,7 @@
 // Douses a crate, and remembers for a moment what came of it, for its gauge to show.
 import ./game
 import ./rules/crate { Kind }
-import ./rules/flight { Outcome }
+import ./rules/douse { Outcome }
 
 const splash_time = 700ms
 const refusal_time = 2s

@@ -3,7 +3,7 @@ import router
 import ./demo
 import ./logbook
 import ./rules/crate { Kind }
-import ./rules/flight { Outcome }
+import ./rules/douse { Outcome }
 import ./rules/mission { Mission }
 import ./rules/pipes { Pipe }
 import ./rules/point { Point }

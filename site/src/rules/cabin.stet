@@ -3,7 +3,8 @@ import ./crate {
   Crate, Kind, differs_only_by_cooling, has_followed, is_fairly_blamed, is_fairly_judged,
   room_temperature,
 }
-import ./shield { Shield, tank_temperature }
+import ./shield { Shield }
+import ./tank { tank_temperature }
 import ./units { Temperature, degree, ticks_per_second, whole_degrees }
 
 pub const alarm_degrees = 35

@@ -1,10 +1,9 @@
 // One crate of cargo, and when it's lost.
+import ./douse { douse_cooling, douse_floor }
 import ./honeycomb { Bay }
-import ./shield { tank_temperature }
 import ./units { Temperature, degree, whole_degrees }
 
 pub const room_temperature = 18 * degree
-pub const douse_degrees = 10
 
 // A crate closes one part in this many of the gap to its surroundings, every tick.
 const insulation_lag = 150
@@ -93,9 +92,9 @@ pub fn Crate.soak(edit self, air: Temperature, from_bay: Temperature) {
 }
 
 pub fn Crate.douse(edit self) {
-  proved require @temperature >= tank_temperature
+  proved require @temperature >= douse_floor
 
-  @temperature = max(@temperature - douse_degrees * degree, tank_temperature)
+  @temperature = max(@temperature - douse_cooling, douse_floor)
 }
 
 pub spec fn differs_only_by_cooling(now: Crate, earlier: Crate) -> Bool {

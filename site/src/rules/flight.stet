@@ -2,6 +2,7 @@
 import random
 import ./cabin { Cabin, air_left_alone, differs_only_by_douses, is_just_as_warm }
 import ./crate { Crate, Kind, is_fairly_judged }
+import ./douse { Outcome, douse_cost }
 import ./honeycomb { tile_count }
 import ./mission { Mission }
 import ./pipes { Pipe, is_in_flow_order }
@@ -24,11 +25,6 @@ const spill_per_hole = 200
 
 // What each percent of the fire gives to the hottest tile, every tick.
 const heat_per_percent = 560
-
-pub const douse_cost = 50
-
-// What came of a douse. Each case but the first is a reason to refuse it.
-pub type Outcome = doused | already_lost | too_little_coolant | pipe_shut
 
 pub type Flight {
   pub readonly mission: Mission,

@@ -99,7 +99,10 @@ pub fn Plumbing.pump(edit self) -> List<Pipe> {
   var running = List<Pipe>()
   for pipe in Pipe.all {
     is_fed = if feeder(pipe) is some(main) { running.has(main) } else { true }
-    if is_fed and @valve(pipe).is_open and @tank.draw() { running.push(pipe) }
+    if is_fed and @valve(pipe).is_open and @tank.left > 0 {
+      @tank.spend(1)
+      running.push(pipe)
+    }
   }
 
   running

@@ -4,8 +4,9 @@
 // The moments themselves are kept, and not the moves. So a replay works nothing out again, and can
 // neither drift from the flight nor lag behind a drag.
 import ./crate { Kind }
+import ./douse { Outcome }
 import ./flight {
-  Flight, Outcome, differs_only_by_moves, has_felt_its_trouble, has_same_troubles, keeps_the_rules,
+  Flight, differs_only_by_moves, has_felt_its_trouble, has_same_troubles, keeps_the_rules,
 }
 import ./mission { Mission }
 import ./pipes { Pipe }

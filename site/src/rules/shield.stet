@@ -2,6 +2,7 @@
 import ./honeycomb { Bay, TileId, centers, neighbors, tile_count }
 import ./pipes { Pipe, feeder, is_in_flow_order, tile_upstream }
 import ./point { Point }
+import ./tank { tank_temperature }
 import ./tile {
   Tile, charring_point, coolant_after_meeting, has_true_peak, is_uncooled, tile_after_meeting,
   tile_left_alone,
@@ -9,7 +10,6 @@ import ./tile {
 import ./units { Temperature, degree }
 
 pub const hot_spot_radius = 2600
-pub const tank_temperature = 5 * degree
 
 // A tile closes one part in this many of the gap to each of its neighbors, every tick.
 const spreading_lag = 400

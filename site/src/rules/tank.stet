@@ -1,4 +1,7 @@
 // The coolant, counted in whole units.
+import ./units { degree }
+
+pub const tank_temperature = 5 * degree
 
 pub type Tank { pub readonly capacity: Size, pub readonly left: Size, pub readonly spent: Size }
   claim @spent + @left == @capacity
@@ -9,19 +12,11 @@ pub fn Tank.new(capacity: Size) -> Tank {
   Tank { capacity, left: capacity, spent: 0 }
 }
 
-// Spends one unit, or returns false if there's none.
-pub fn Tank.draw(edit self) -> Bool {
-  claim result == (old @left > 0)
-  claim @capacity == old @capacity and @spent == old @spent + (if result { 1 } else { 0 })
-
-  if @left == 0 { return false }
-  @left -= 1
-  @spent += 1
-  true
-}
-
+// This is the only way that coolant leaves, whether for a running pipe or for a douse.
 pub fn Tank.spend(edit self, units: Size) {
   proved require units <= @left
+  claim @left == old @left - units
+  claim @capacity == old @capacity and @spent == old @spent + units
 
   @left -= units
   @spent += units

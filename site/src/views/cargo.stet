@@ -8,7 +8,7 @@ import ../game
 import ../on_screen
 import ../press { Presses }
 import ../rules/crate { Crate, Kind }
-import ../rules/flight { Outcome, douse_cost }
+import ../rules/douse { Outcome, douse_cost }
 import ../rules/units { whole_degrees }
 import ./button { Pressable }
 import ./instruments { Bar }

@@ -4,9 +4,7 @@ import widgets/shortcuts { KeyCaps }
 import ../game
 import ../keys
 import ../on_screen
-import ../rules/crate { douse_degrees }
-import ../rules/flight { douse_cost }
-import ../rules/shield { tank_temperature }
+import ../rules/douse { douse_cooling, douse_cost, douse_floor }
 import ../rules/units { countdown_text, whole_degrees }
 import ./briefing { Lessons }
 import ./button { Button }
@@ -26,8 +24,8 @@ pub view PauseDialog() {
         "Outside the dotted ring, the fire wears fewer tiles but heats the cabin."
       </p>
       <p class="muted">
-        "A douse spends {douse_cost} coolant to take {douse_degrees}° off a crate at once, down to "
-        "{whole_degrees(tank_temperature)}°. The valves that its gauge names must be open."
+        "A douse spends {douse_cost} coolant to take {whole_degrees(douse_cooling)}° off a crate at once, down to "
+        "{whole_degrees(douse_floor)}°. The valves that its gauge names must be open."
       </p>
       <p class="muted">
         "The arrow keys move the fire, and each valve's or gauge's key is written on it. "
