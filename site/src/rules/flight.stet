@@ -1,16 +1,20 @@
-// A whole reentry. A page can change one only by `steer`, `press`, `douse` and `advance`.
+// A whole reentry. A page can change one only by `steer`, `press`, `douse` and `advance`. What the
+// claims here call is in four_rules.stet and flight_spec.stet.
 import random
-import ./cabin { Cabin, air_left_alone, differs_only_by_douses, is_just_as_warm }
-import ./crate { Crate, Kind, is_fairly_judged }
+import ./cabin { Cabin, differs_only_by_douses }
+import ./crate { Crate, Kind }
 import ./douse { Outcome, douse_cost }
+import ./flight_spec { has_felt_its_trouble, is_one_tick_on }
+import ./four_rules {
+  cargo_is_lost_only_past_its_limit, closed_pipes_cool_nothing, coolant_adds_up, no_tile_thickens,
+}
 import ./honeycomb { tile_count }
 import ./mission { Mission }
-import ./pipes { Pipe, is_in_flow_order }
+import ./pipes { Pipe }
 import ./plan { Incident, Trouble, schedule_incidents, stow_crates }
-import ./plumbing { Plumbing, has_same_setting, is_cut_off, is_fairly_served, obeys_press }
+import ./plumbing { Plumbing, is_cut_off, obeys_press }
 import ./point { Point }
-import ./shield { Shield, is_cooled_in_turn, is_no_thicker }
-import ./tile { is_uncooled, is_unmended }
+import ./shield { Shield }
 import ./units { Temperature, degree, flight_ticks }
 
 // The hot spot can go as far as `farthest_roll`, but past `safe_roll` its flames reach the cabin.
@@ -24,7 +28,7 @@ const spill_per_overhang = 3
 const spill_per_hole = 200
 
 // What each percent of the fire gives to the hottest tile, every tick.
-const heat_per_percent = 560
+pub const heat_per_percent = 560
 
 pub type Flight {
   pub readonly mission: Mission,
@@ -40,7 +44,7 @@ pub type Flight {
   // The pipes that ran in the latest tick, and how warm their coolant was as it reached each tile.
   pub readonly running: List<Pipe> = [],
   pub readonly coolant_at: List<Temperature?> = List.filled(tile_count, none),
-  incidents: List<Incident>,
+  pub readonly incidents: List<Incident>,
 }
   // Coolant spent plus coolant left always equals what the mission starts with.
   claim @plumbing.tank.spent + @plumbing.tank.left == @mission.coolant
@@ -74,9 +78,9 @@ pub fn Flight.next_hot_spot(self) -> Point { @hot_spot.toward(@aim, roll_per_tic
 // How far the hot spot is past `safe_roll`.
 pub fn Flight.overhang(self) -> Int { max(@hot_spot.distance_from_center() - safe_roll, 0) }
 
-// The heat that reaches the cabin in a tick, around the shield's edge and through its holes.
-pub fn Flight.spill(self) -> Temperature {
-  (@overhang() * spill_per_overhang + @shield.hole_count() * spill_per_hole) * @fire() / 300
+// The heat that reaches the cabin in a tick, around a shield's edge and through its holes.
+pub fn Flight.spill_past(self, shield: Shield) -> Temperature {
+  (@overhang() * spill_per_overhang + shield.hole_count() * spill_per_hole) * @fire() / 300
 }
 
 pub fn Flight.steer(edit self, aim: Point) {
@@ -134,133 +138,23 @@ pub fn Flight.douse(edit self, kind: Kind) -> Outcome {
 
 // Flies for one tick.
 pub fn Flight.advance(edit self) {
-  // A tile never regains thickness.
-  claim is_no_thicker(@shield, old @shield)
+  // The brief's four rules.
+  claim no_tile_thickens(self, old self)
+  claim coolant_adds_up(self, old self)
+  claim cargo_is_lost_only_past_its_limit(self, old self)
+  claim old @has_landed() or closed_pipes_cool_nothing(self, old self)
 
-  // The peak that's shown on deck is the hottest that a tile has been, before or after its coolant.
-  claim old @has_landed() or every id, tile in @shield.tiles {
-    hottest = max((old self).scorched_shield().tiles[id].temperature, tile.temperature)
-    tile.peak == max(old @shield.tiles[id].peak, hottest)
-  }
-
-  // A crack gets no nearer to sealing in a tick that chars its tile.
-  claim every id, tile in @shield.tiles {
-    if tile.thickness < old @shield.tiles[id].thickness { is_unmended(tile, old @shield.tiles[id]) }
-  }
-
-  // Coolant spent plus coolant left equals what there was at the start, and none comes back.
-  claim @plumbing.tank.spent + @plumbing.tank.left == old @plumbing.tank.capacity
-  claim @plumbing.tank.left <= old @plumbing.tank.left
-
-  // A tick costs one unit for each pipe that ran, and so nothing while every path is shut.
-  claim old @has_landed() or is_fairly_served(@running, @plumbing)
-  claim old @has_landed() or @plumbing.tank.left == old @plumbing.tank.left - @running.size
-  claim if every pipe: Pipe { is_cut_off(old @plumbing, pipe) } {
-    @plumbing.tank == old @plumbing.tank
-  }
-
-  // Cargo is lost only when its own temperature passes its shown limit.
-  claim @cabin.crates.size == old @cabin.crates.size
-  claim every i, crate in @cabin.crates { is_fairly_judged(crate, old @cabin.crates[i]) }
-
-  // Only a press opens or shuts a valve.
-  claim has_same_setting(@plumbing, old @plumbing)
-
-  // A closed pipe cools nothing beyond it: those tiles end up just as the fire alone leaves them.
-  claim old @has_landed() or every pipe: Pipe {
-    if is_cut_off(old @plumbing, pipe) {
-      every id in pipe.first..pipe.end {
-        @shield.tiles[id].temperature == (old self).scorched_shield().tiles[id].temperature
-      }
-    }
-  }
-
-  // Nor does an open one once the tank is dry. Where no pipe ran, no coolant shows and no crack
-  // seals.
-  claim old @has_landed() or every id in 0..tile_count {
-    (any pipe in @running { pipe.first <= id < pipe.end })
-      or (@coolant_at[id] is none
-        and is_uncooled(@shield.tiles[id], (old self).scorched_shield().tiles[id]))
-  }
-
-  // A running pipe cools each of its tiles, with coolant that the tiles upstream have warmed.
-  claim old @has_landed() or every pipe in @running {
-    every id in pipe.first..pipe.end {
-      is_cooled_in_turn(@shield, (old self).scorched_shield(), @coolant_at, pipe, id)
-    }
-  }
-
-  // The chiller cools the cabin only while it runs. Otherwise the air and the crates end up just as
-  // the shield's heat leaves them, and the air cools no faster than it would with no fire at all.
-  claim old @has_landed() or is_just_as_warm(@cabin, (old self).expected_cabin(@running))
-  claim if is_cut_off(old @plumbing, :cabin) or old @plumbing.tank.left == 0 {
-    old @has_landed() or @cabin.air >= air_left_alone(old @cabin)
-  }
-
-  claim old @has_landed() or has_felt_its_trouble(self)
-
-  // The clock runs until the landing, and after that nothing changes.
-  claim if old @has_landed() { identical(self, old self) } else { @tick == old @tick + 1 }
-  claim @mission == old @mission
+  // Nothing changes after the landing. Until then, a tick keeps the game's finer rules too.
+  claim if old @has_landed() { identical(self, old self) } else { is_one_tick_on(self, old self) }
 
   if @has_landed() { return }
   @shield.burn(@hot_spot, @fire() * heat_per_percent)
   @circulate_coolant()
-  @cabin.warm(@shield, @spill())
+  @cabin.warm(@shield, @spill_past(@shield))
   @hot_spot = @next_hot_spot()
   @plumbing.shake()
   @tick += 1
   if @trouble_due() is some(trouble) { @suffer(trouble) }
-}
-
-// No tick has passed, so at most the aim and the valves have changed, and douses have been paid
-// for.
-pub spec fn differs_only_by_moves(now: Flight, earlier: Flight) -> Bool {
-  paid = now.plumbing.tank.spent - earlier.plumbing.tank.spent
-  (now.mission, now.tick, now.hot_spot) == (earlier.mission, earlier.tick, earlier.hot_spot)
-    and identical(now.shield, earlier.shield)
-    and differs_only_by_douses(now.cabin, earlier.cabin)
-    and (if paid == 0 { identical(now.cabin, earlier.cabin) } else { paid > 0 and paid % 50 == 0 })
-    and has_same_troubles(now, earlier)
-}
-
-pub spec fn has_same_troubles(now: Flight, earlier: Flight) -> Bool {
-  identical(now.incidents, earlier.incidents)
-}
-
-// The brief's four rules, from the end of one tick to the end of the next.
-pub spec fn keeps_the_rules(now: Flight, earlier: Flight) -> Bool {
-  (tank, earlier_tank) = (now.plumbing.tank, earlier.plumbing.tank)
-  is_no_thicker(now.shield, earlier.shield)
-    and tank.spent + tank.left == earlier_tank.spent + earlier_tank.left
-    and tank.left <= earlier_tank.left
-    and (every i, crate in now.cabin.crates { is_fairly_judged(crate, earlier.cabin.crates[i]) })
-    and every pipe: Pipe {
-      if is_cut_off(now.plumbing, pipe) {
-        every id in pipe.first..pipe.end {
-          now.shield.tiles[id].temperature == earlier.scorched_shield().tiles[id].temperature
-        }
-      }
-    }
-}
-
-// The shield after one more tick of fire, with no coolant. Only claims call this function and the
-// next, so that a slip in the tick can't change what it's judged by.
-fn Flight.scorched_shield(self) -> Shield {
-  var shield = @shield
-  shield.burn(@hot_spot, @fire() * heat_per_percent)
-  shield
-}
-
-// The cabin after one more tick, behind a shield that these pipes have cooled.
-fn Flight.expected_cabin(self, running: [Pipe]) -> Cabin {
-  proved require is_in_flow_order(running)
-
-  var shield = @scorched_shield(), cabin = @cabin
-  _ = shield.cool(running)
-  if running.has(:cabin) { cabin.chill() }
-  cabin.warm(shield, Flight { ..self, shield }.spill())
-  cabin
 }
 
 fn Flight.circulate_coolant(edit self) {
@@ -276,22 +170,8 @@ pub fn Flight.trouble_due(self) -> Trouble? {
   @incidents.first_where(incident => incident.tick == @tick)?.trouble
 }
 
-pub spec fn is_suffering(flight: Flight, trouble: Trouble) -> Bool {
-  match trouble {
-    :crack(id) => flight.shield.tiles[id].is_cracked()
-    :jam(pipe) => flight.plumbing.valve(pipe).is_stuck()
-    :short_circuit => flight.cabin.shorted_for > 0
-  }
-}
-
-// A trouble shows as soon as it's due, unless it's a crack that has no tile left to crack.
-pub spec fn has_felt_its_trouble(flight: Flight) -> Bool {
-  trouble = flight.trouble_due() else return true
-  is_suffering(flight, trouble)
-    or (trouble is :crack(id) and flight.shield.tiles[id].thickness == 0)
-}
-
 fn Flight.suffer(edit self, trouble: Trouble) {
+  // This is how a tick comes to show its trouble, which a replay's marks rely on.
   claim if old @trouble_due() == trouble { has_felt_its_trouble(self) }
 
   match trouble {

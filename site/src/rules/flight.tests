@@ -5,9 +5,9 @@ test "the hot spot takes time to move, and stops at the shield's edge" {
   var flight = Flight(:orbit, 1)
   flight.steer(Point { x: 90_000 })
   fly(edit flight, 10)
-  expect flight.hot_spot == Point { x: 1900 } and flight.spill() == 0
+  expect flight.hot_spot == Point { x: 1900 } and flight.spill_past(flight.shield) == 0
   fly(edit flight, 100)
-  expect flight.hot_spot == Point { x: 4800 } and flight.spill() > 0
+  expect flight.hot_spot == Point { x: 4800 } and flight.spill_past(flight.shield) > 0
 }
 
 test "open branches behind closed mains change nothing" {
@@ -40,14 +40,14 @@ test "nothing changes after nine minutes" {
 test "fire past the ring and fire through holes both reach the cabin's air" {
   // The fire is at 40% after 225 ticks.
   calm = Flight { ..Flight(:orbit, 1), tick: 225 }
-  expect Flight { ..calm, hot_spot: Point { x: 3800 } }.spill() == 0
+  expect Flight { ..calm, hot_spot: Point { x: 3800 } }.spill_past(calm.shield) == 0
   var leaning = Flight { ..calm, hot_spot: Point { x: 4800 } }
   leaning.advance()
   expect leaning.cabin.air == 18_400
 
   var holed = calm
   while holed.shield.hole_count() == 0 { holed.shield.burn(Point {}, 50_000) }
-  expect holed.shield.hole_count() == 1 and holed.spill() == 26
+  expect holed.shield.hole_count() == 1 and holed.spill_past(holed.shield) == 26
 }
 
 // A flight whose only trouble has just struck, in its first tick.

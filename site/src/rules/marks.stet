@@ -1,6 +1,7 @@
 // What went wrong in a flight, and when.
 import ./crate { Cause, Kind }
-import ./flight { Flight, has_felt_its_trouble, is_suffering }
+import ./flight { Flight }
+import ./flight_spec { has_felt_its_trouble, is_suffering }
 import ./pipes { pipe_under }
 import ./plan { Trouble }
 import ./recording { Recording }

@@ -5,9 +5,9 @@
 // neither drift from the flight nor lag behind a drag.
 import ./crate { Kind }
 import ./douse { Outcome }
-import ./flight {
-  Flight, differs_only_by_moves, has_felt_its_trouble, has_same_troubles, keeps_the_rules,
-}
+import ./flight { Flight }
+import ./flight_spec { differs_only_by_moves, has_felt_its_trouble, has_same_troubles }
+import ./four_rules { keeps_the_rules }
 import ./mission { Mission }
 import ./pipes { Pipe }
 import ./point { Point }
@@ -24,6 +24,7 @@ pub type Recording {
   // throughout.
   claim every moment in @moments { has_same_troubles(@flight, moment) }
   claim every tick in 1..@moments.size { keeps_the_rules(@moments[tick], @moments[tick - 1]) }
+  // A replay's marks rely on each trouble showing in its own moment.
   claim every tick in 1..@moments.size { has_felt_its_trouble(@moments[tick]) }
 
 pub fn Recording.new(mission: Mission, seed: Int) -> Recording {
